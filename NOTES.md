@@ -1,0 +1,16 @@
+# Notes
+
+## Open questions about the spec
+- **What is a score?** The spec doesn't say. Here it's a whole number, higher is better, and a record's score is the sum of its characters' scores. So it suits the logarithm of a probability, and a margin is then a ratio of odds.
+- **Is a rival that's exactly the margin behind "within" it?** Here it is. So a tie is never accepted, even with a margin of 0.
+- **Which position is the most useful to inspect?** Here it's one that tells the best record from the runner-up, and of those, the one where the scanner backs the best record least.
+- **Can a scanner miss or invent a character?** The spec speaks only of alternatives for each position, so a field always has one character for each position.
+
+## Rules that must always hold
+1. A record that I'm given has only characters that my scanner offered at those positions.
+2. A record that I'm given fits every field's format and passes every check.
+3. No valid record is more plausible than the best one, and no other is more plausible than the runner-up.
+4. A record is never accepted while another valid one is within my margin of it, and its lead is never overstated.
+5. I'm told that there's no valid reading only when there is none. Running out of work is a different answer.
+6. The search never does more work than I allowed.
+7. When there's a runner-up, looking at the position that I'm pointed to rules out it or the best record.
