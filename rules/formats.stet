@@ -1,0 +1,129 @@
+// What one field may look like, and the number or the date that its text stands for.
+
+import big { Integer }
+import time
+
+// Letters and digits are ASCII's. For another alphabet, list it in `characters`.
+pub type Format =
+  | anything
+  | digits
+  | letters
+  // Any run of these characters.
+  | characters(Text)
+  // One character for each of the pattern's: 9 is a digit, A is a capital, X is either of those,
+  // and ? is anything. Every other character stands for itself.
+  | pattern(Text)
+  | one_of(List<Text>)
+  // A number with exactly this many decimal places, as in -1,234.50. The commas are optional, and
+  // it may be padded with spaces.
+  | decimal(u8)
+  // The same, with the point and the comma swapped, as in -1.234,50.
+  | decimal_comma(u8)
+  // A day of the calendar, in a layout such as "DD/MM/YYYY" or "YYMMDD".
+  | date(Text)
+
+pub fn Format.fits(self, text: Str) -> Bool {
+  chars = text.char_list()
+  for index, char in chars {
+    if not @allows(char, index, chars.size) { return false }
+  }
+
+  match self {
+    :anything | :digits | :letters | :characters(_) => true
+    :pattern(pattern) => pattern.char_count() == chars.size
+    :one_of(words) => words.any(word => word == text)
+    :decimal(_) | :decimal_comma(_) | :date(_) => @value(text) is not none
+  }
+}
+
+// Whether a character could stand at this index of a field that has `width` characters. One that
+// couldn't is left out of the search, and costs no work.
+pub fn Format.allows(self, char: Char, index: Int, width: Int) -> Bool {
+  match self {
+    :anything => true
+    :digits => char.is_digit()
+    :letters => char is 'A'..='Z' | 'a'..='z'
+    :characters(alphabet) => alphabet.chars.has(char)
+    :pattern(pattern) => symbol_at(pattern, index, width) is some(symbol) and matches(symbol, char)
+    :one_of(words) => words.any(word => symbol_at(word, index, width) == char)
+    :decimal(_) | :decimal_comma(_) => char is '0'..='9' | '.' | ',' | '-' | ' '
+    :date(layout) => symbol_at(layout, index, width) is some(symbol)
+      and if symbol is 'Y' | 'M' | 'D' { char.is_digit() } else { char == symbol }
+  }
+}
+
+fn symbol_at(template: Str, index: Int, width: Int) -> Char? {
+  if template.char_count() == width { template.chars.get(index) } else { none }
+}
+
+table matches(symbol: Char, char: Char) -> Bool {
+  '9' | _ => char is '0'..='9'
+  'A' | _ => char is 'A'..='Z'
+  'X' | _ => char.is_digit() or char is 'A'..='Z'
+  '?' | _ => true
+  _   | _ => char == symbol
+}
+
+// A date's layout has to have one year, one month and one day.
+pub fn Format.is_well_formed(self) -> Bool {
+  :date(layout) = self else return true
+  (has_run(layout, "YYYY") or has_run(layout, "YY"))
+    and has_run(layout, "MM")
+    and has_run(layout, "DD")
+}
+
+// Whether the layout has this run of one letter, and that letter nowhere else.
+fn has_run(layout: Str, run: Str) -> Bool {
+  layout.contains(run) and layout.bytes.count(byte => run.bytes.has(byte)) == run.size
+}
+
+// A number in units of its last decimal place, or a date as a count of days. Numbers have no limit
+// on their size, so a long misreading can't overflow a sum.
+pub fn Format.value(self, text: Str) -> Integer? {
+  match self {
+    :decimal(places) => parse_number(text, places, point: '.', separator: ',')
+    :decimal_comma(places) => parse_number(text, places, point: ',', separator: '.')
+    :date(layout) => Integer.from_int((try parse_date(text, layout)).day_number())
+    :anything | :digits | :letters | :characters(_) | :pattern(_) | :one_of(_) => parse_digits(text)
+  }
+}
+
+fn parse_digits(text: Str) -> Integer? {
+  if not text.bytes.all(byte => byte.is_digit()) { return none }
+  Integer.parse_decimal(text, max_digits: text.size)
+}
+
+fn parse_number(text: Str, places: u8, point: Ascii, separator: Ascii) -> Integer? {
+  signed = text.trim()
+  (whole, fraction) = signed.trim_prefix("-").cut(point)
+  has_right_places = if fraction is some(after) { 0 < after.size == places } else { places == 0 }
+  if not has_right_places or not is_grouped_in_threes(whole, separator) { return none }
+
+  var digits = ""
+  for group in whole.split(separator) { digits.add(group) }
+  digits.add(fraction else "")
+  magnitude = try parse_digits(digits)
+  if signed.starts_with("-") { magnitude.neg() } else { magnitude }
+}
+
+fn is_grouped_in_threes(whole: Str, separator: Ascii) -> Bool {
+  (first, rest) = whole.cut(separator)
+  others = rest else return true
+  1 <= first.size <= 3 and others.split(separator).all(group => group.size == 3)
+}
+
+fn parse_date(text: Str, layout: Str) -> time.Date? {
+  // A short year is taken to be in the 2000s, which lets the year 00 have a February 29.
+  year = if layout.contains("YYYY") {
+    try date_part(text, layout, "YYYY")
+  } else {
+    2000 + try date_part(text, layout, "YY")
+  }
+
+  time.Date.of(year, try date_part(text, layout, "MM"), try date_part(text, layout, "DD"))
+}
+
+fn date_part(text: Str, layout: Str, run: Str) -> Int? {
+  start = try layout.find_bytes(run)
+  (try text.slice(start, start + run.size)).to_int()
+}
