@@ -65,7 +65,7 @@ table matches(symbol: Char, char: Char) -> Bool {
 }
 
 // A date's layout has to have one year, one month and one day.
-pub fn Format.is_well_formed(self) -> Bool {
+internal fn Format.is_well_formed(self) -> Bool {
   :date(layout) = self else return true
   (has_run(layout, "YYYY") or has_run(layout, "YY"))
     and has_run(layout, "MM")
@@ -77,9 +77,18 @@ fn has_run(layout: Str, run: Str) -> Bool {
   layout.contains(run) and layout.bytes.count(byte => run.bytes.has(byte)) == run.size
 }
 
+internal fn Format.is_number(self) -> Bool { self is :digits | :decimal(_) | :decimal_comma(_) }
+
+// A date with a short year can't be put in order without guessing its century.
+internal fn Format.is_full_date(self) -> Bool { self is :date(layout) and layout.contains("YYYY") }
+
+internal fn Format.places(self) -> Int {
+  if self is :decimal(places) | :decimal_comma(places) { places } else { 0 }
+}
+
 // A number in units of its last decimal place, or a date as a count of days. Numbers have no limit
 // on their size, so a long misreading can't overflow a sum.
-pub fn Format.value(self, text: Str) -> Integer? {
+internal fn Format.value(self, text: Str) -> Integer? {
   match self {
     :decimal(places) => parse_number(text, places, point: '.', separator: ',')
     :decimal_comma(places) => parse_number(text, places, point: ',', separator: '.')

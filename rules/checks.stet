@@ -1,0 +1,134 @@
+// The checks that a record has to pass, each on the texts of one or more fields.
+
+import big { Integer }
+import ./check_digits { Scheme }
+import ./formats { Format }
+
+// The name describes the check to a person.
+pub type Check { pub readonly name: Text, pub readonly fields: List<Text>, internal rule: Rule }
+
+internal type Rule =
+  | format
+  | check_digit(Scheme)
+  | range(Text?, Text?)
+  | in_order
+  // This many of the first fields add up to the same as the rest do.
+  | balance(Size)
+  | custom(fn([Text]) -> Bool)
+
+// Tests the code that these fields spell when they're joined in this order.
+pub fn Check.check_digit(scheme: Scheme, take fields: List<Text>) -> Check {
+  Check { name: "check digit of {fields.join(", ")}", fields, rule: :check_digit(scheme) }
+}
+
+// The ends are included, and are written as the field is, such as "0.00" or "31/12/2030".
+pub fn Check.range(field: Str, low: Str? = none, high: Str? = none) -> Check {
+  Check { name: "range of {field}", fields: [field], rule: :range(low, high) }
+}
+
+// No number or date is greater than the next one.
+pub fn Check.in_order(take fields: List<Text>) -> Check {
+  Check { name: fields.join(" <= "), fields, rule: :in_order }
+}
+
+// The parts, less any in `minus`, add up to exactly the total.
+pub fn Check.sum(take parts: List<Text>, total: Str, take minus: List<Text> = []) -> Check {
+  name = parts.join(" + ") + minus.map(field => " - {field}").join("") + " = {total}"
+  rule = Rule.balance(parts.size)
+  var fields = parts + minus
+  fields.push(total)
+  Check { name, fields, rule }
+}
+
+// Any other rule. It's given the texts of these fields, in this order, and only if they fit their
+// formats.
+pub fn Check.custom(name: Str, take fields: List<Text>, take passes: fn([Text]) -> Bool) -> Check {
+  Check { name, fields, rule: :custom(passes) }
+}
+
+internal fn Check.format(field: Str) -> Check {
+  Check { name: "format of {field}", fields: [field], rule: :format }
+}
+
+// There's a format and a text for each of the check's fields.
+internal fn Check.passes(self, formats: [Format], texts: [Text]) -> Bool {
+  match @rule {
+    :format => formats[0].fits(texts[0])
+    :check_digit(scheme) => scheme.passes(texts.join(""))
+    :range(low, high) => is_at_most(formats[0], low else texts[0], texts[0])
+      and is_at_most(formats[0], texts[0], high else texts[0])
+    :in_order => values_of(formats, texts) is some(values) and is_ascending(values)
+    :balance(count) => values_of(formats, texts) is some(values)
+      and total_of(values[..count]) == total_of(values[count..])
+    :custom(passes) => passes(texts)
+  }
+}
+
+fn is_at_most(format: Format, text: Str, limit: Str) -> Bool {
+  format.value(text) is some(a) and format.value(limit) is some(b) and a.compare(b) <= 0
+}
+
+// The fields' values, in units of the finest decimal place that any of them has.
+fn values_of(formats: [Format], texts: [Text]) -> List<Integer>? {
+  var finest = 0
+  for format in formats { finest = max(finest, format.places()) }
+
+  var values = List<Integer>()
+  for index, format in formats {
+    var value = try format.value(texts[index])
+    for _ in format.places()..finest { value = value.mul_int(10) }
+    values.push(value)
+  }
+
+  values
+}
+
+fn is_ascending(values: [Integer]) -> Bool {
+  for index in 1..values.size {
+    if values[index - 1].compare(values[index]) > 0 { return false }
+  }
+
+  true
+}
+
+fn total_of(values: [Integer]) -> Integer {
+  var total = Integer.from_int(0)
+  for value in values { total = total.add(value) }
+  total
+}
+
+// Why a check makes no sense for its fields.
+pub table Mistake | message: Str {
+  no_fields       | "names no fields"
+  not_numbers     | "can only add fields of digits or decimals"
+  not_comparable  | "can only compare numbers, or else dates with four-digit years"
+  bad_bound       | "has an end that doesn't fit the field's format"
+  empty_range     | "has its low end above its high end"
+}
+
+internal fn Check.mistake(self, formats: [Format]) -> Mistake? {
+  [first, ..] = formats else return :no_fields
+  are_numbers = formats.all(format => format.is_number())
+  are_comparable = are_numbers or formats.all(format => format.is_full_date())
+
+  match @rule {
+    :format | :check_digit(_) | :custom(_) => none
+    :balance(_) => if are_numbers { none } else { :not_numbers }
+    :in_order => if are_comparable { none } else { :not_comparable }
+    :range(low, high) => if are_comparable {
+      range_mistake(first, low, high)
+    } else {
+      :not_comparable
+    }
+  }
+}
+
+fn range_mistake(format: Format, low: Str?, high: Str?) -> Mistake? {
+  for bound in [low, high] {
+    if bound is some(text) and (not format.fits(text) or format.value(text) is none) {
+      return :bad_bound
+    }
+  }
+
+  if is_at_most(format, try low, try high) { none } else { :empty_range }
+}
