@@ -1,0 +1,123 @@
+// Splits a page into groups of fields that no check connects. Each is searched by itself, so the
+// work for unrelated doubts adds up instead of multiplying.
+//
+// A combination is written as `ranks`: for each of a group's slots, the index of one of its
+// options.
+
+import graph
+import ../rules/forms { Constraint, Field, Form }
+import ../scans { Alternative, Position }
+
+// A position, with the characters that it could hold, from the most plausible to the least.
+pub data Slot { position: Position, options: List<Alternative> }
+  where options.size > 0 and every j in 0..options.size {
+    every i in 0..j { options[i].score >= options[j].score }
+  }
+
+// The slots that one field takes up.
+pub data Span { start: Size, end: Size }
+
+// A constraint, with the slots that it reads and how many of them each of its fields takes.
+pub data Link { constraint: Constraint, scope: List<Size>, widths: List<Size> }
+
+// The spans are keyed by a field's index in the form.
+pub data Group { slots: List<Slot> = [], spans: Map<Size, Span> = Map(), links: List<Link> = [] }
+
+// Nothing that was offered at this position suits its field's format.
+pub data Unreadable { position: Position }
+
+// The page has the positions of each of the form's fields, in order.
+pub fn split(form: Form, page: [List<List<Alternative>>]) -> List<Group> fails Unreadable {
+  labels = group_labels(form)
+  var groups = Map<Size, Group>()
+  for index, field in form.fields {
+    edit group = groups.get_or_insert(labels[index], Group {})
+    start = group.slots.size
+    group.slots.append(slots_of(field, page[index]))
+    group.spans[index] = Span { start, end: group.slots.size }
+  }
+
+  for constraint in form.constraints {
+    edit group = groups.get(labels[constraint.fields[0]]) else panic("every field has a group")
+    group.links.push(link_of(constraint, group.spans))
+  }
+
+  // The fewer slots a failed check reads, the more combinations it rules out, so those go first.
+  // The sort is stable, which keeps a field's format ahead of every check on that field.
+  var sorted = groups.values()
+  for edit group in sorted { group.links.sort_by(link => link.scope.size) }
+  sorted
+}
+
+// Two fields get the same label if a chain of checks connects them.
+fn group_labels(form: Form) -> List<Size> {
+  var sets = graph.UnionFind()
+  for constraint in form.constraints {
+    for field in constraint.fields { _ = sets.union(constraint.fields[0], field) }
+  }
+
+  sets.labels(form.fields.size)
+}
+
+fn slots_of(field: Field, positions: [List<Alternative>]) -> List<Slot> {
+  var slots = List<Slot>()
+  for index, offered in positions {
+    position = Position { field: field.name, index }
+    options = ranked(offered.filter(each => field.format.allows(each.char, index, positions.size)))
+    if options.is_empty() { fail Unreadable { position } }
+    slots.push(Slot { position, options })
+  }
+
+  slots
+}
+
+// A character that's offered twice keeps only its higher score, or a record would be its own rival.
+fn ranked(take alternatives: List<Alternative>) -> List<Alternative> {
+  alternatives.sort_by(each => (each.char, -each.score))
+  alternatives.dedup_by(each => each.char)
+  alternatives.sort_by(each => -each.score)
+  alternatives
+}
+
+fn link_of(constraint: Constraint, spans: Map<Size, Span>) -> Link {
+  var link = Link { constraint, scope: [], widths: [] }
+  for field in constraint.fields {
+    span = spans.get(field) else panic("a check's fields are in one group")
+    for slot in span.start..span.end { link.scope.push(slot) }
+    link.widths.push(span.end - span.start)
+  }
+
+  link
+}
+
+pub fn Group.score(self, ranks: [Size]) -> Int {
+  var total = 0
+  for index, slot in @slots { total += slot.options[ranks[index]].score }
+  total
+}
+
+pub fn Group.char(self, slot: Size, ranks: [Size]) -> Char {
+  @slots[slot].options[ranks[slot]].char
+}
+
+pub fn Group.text(self, span: Span, ranks: [Size]) -> Text {
+  var text = ""
+  for slot in span.start..span.end { text.push_char(@char(slot, ranks)) }
+  text
+}
+
+// The index of the first link that a combination fails, or none if it's valid.
+pub fn Group.conflict(self, ranks: [Size]) -> Size? {
+  @links.find_where(link => not link.passes(link.scope.map(slot => @char(slot, ranks))))
+}
+
+// Takes a character for each slot in the scope.
+pub fn Link.passes(self, chars: [Char]) -> Bool {
+  var texts = List<Text>(), start = 0
+  for width in @widths {
+    texts.push(Text.from_chars(chars[start..start + width]))
+    start += width
+  }
+
+  @constraint.passes(texts)
+}
