@@ -59,9 +59,3 @@ pub fn Scan.at(self, field: Str, index: Size) -> edit List<Alternative>? {
 }
 
 fn certainly(char: Char) -> List<Alternative> { [Alternative { char, score: 0 }] }
-
-// Turns a probability into a score, or odds into a margin: 1,000 points are a factor of ten. It's
-// none unless the number is finite and above 0.
-pub fn score_of(likelihood: F64) -> Score? {
-  Score.of(try (1000.0 * likelihood.log10()).round().to_int())
-}

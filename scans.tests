@@ -16,9 +16,3 @@ test "a person can confirm a character that the scanner never offered" {
   expect scan.at("code", 0) == [Alternative('B', 0)]
   expect scan.confirm(Position { field: "name", index: 0 }, 'B') fails :unknown_position(_)
 }
-
-test "likelihoods become scores that add" {
-  expect score_of(1.0) == 0 and score_of(0.5) == -301 and score_of(100.0) == 2000
-  expect score_of(1e-300) == -300_000
-  expect score_of(each(0.0, -0.5, F64.infinity(), 0.0 / 0.0)) is none
-}

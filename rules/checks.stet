@@ -46,7 +46,7 @@ pub fn Check.custom(name: Str, take fields: List<Text>, take passes: fn([Text]) 
   Check { name, fields, rule: :custom(passes) }
 }
 
-internal fn Check.format(field: Str) -> Check {
+pub fn format_check(field: Str) -> Check {
   Check { name: "format of {field}", fields: [field], rule: :format }
 }
 

@@ -1,6 +1,6 @@
 // A kind of page: its fields, and the checks that connect them.
 
-import ./checks { Check, Mistake }
+import ./checks { Check, Mistake, format_check }
 import ./formats { Format }
 
 pub data Field { name: Text, format: Format }
@@ -9,7 +9,7 @@ pub fn Field.new(name: Str, take format: Format) -> Field { Field { name, format
 
 // The constraints begin with one for each field's format, so a caller who stops at the first that
 // fails never gives a check a field that doesn't fit.
-pub type Form { pub readonly fields: List<Field>, pub readonly constraints: List<Constraint> }
+pub type Form { pub readonly fields: List<Field>, constraints: List<Constraint> }
 
 // A check whose fields have been looked up. They're indexes into the form's fields.
 pub type Constraint {
@@ -47,7 +47,7 @@ pub fn Form.new(take fields: List<Field>, take checks: List<Check> = []) -> Form
   }
 
   var constraints = List<Constraint>()
-  for check in fields.map(field => Check.format(field.name)) + checks {
+  for check in fields.map(field => format_check(field.name)) + checks {
     used = check.fields.map(name => indexes.get(name) else fail FormError.unknown_field(name))
     formats = used.map(index => fields[index].format)
     if check.mistake(formats) is some(mistake) { fail :bad_check(check.name, mistake) }
@@ -56,6 +56,9 @@ pub fn Form.new(take fields: List<Field>, take checks: List<Check> = []) -> Form
 
   Form { fields, constraints }
 }
+
+// This isn't a method, so that the package's users don't see it.
+pub fn constraints_of(form: Form) -> [Constraint] { form.constraints }
 
 // Takes the texts of the constraint's own fields.
 pub fn Constraint.passes(self, texts: [Text]) -> Bool { @check.passes(@formats, texts) }

@@ -5,7 +5,7 @@
 // options.
 
 import graph
-import ../rules/forms { Constraint, Field, Form }
+import ../rules/forms { Constraint, Field, Form, constraints_of }
 import ../scans { Alternative, Position }
 
 // A position, with the characters that it could hold, from the most plausible to the least.
@@ -37,7 +37,7 @@ pub fn split(form: Form, page: [List<List<Alternative>>]) -> List<Group> fails U
     group.spans[index] = Span { start, end: group.slots.size }
   }
 
-  for constraint in form.constraints {
+  for constraint in constraints_of(form) {
     edit group = groups.get(labels[constraint.fields[0]]) else panic("every field has a group")
     group.links.push(link_of(constraint, group.spans))
   }
@@ -52,7 +52,7 @@ pub fn split(form: Form, page: [List<List<Alternative>>]) -> List<Group> fails U
 // Two fields get the same label if a chain of checks connects them.
 fn group_labels(form: Form) -> List<Size> {
   var sets = graph.UnionFind()
-  for constraint in form.constraints {
+  for constraint in constraints_of(form) {
     for field in constraint.fields { _ = sets.union(constraint.fields[0], field) }
   }
 

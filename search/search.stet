@@ -5,6 +5,7 @@
 // one worth trying advances whichever of those slots costs least. That splits the region in two:
 // the part where that slot has advanced, and the part where it's pinned.
 
+import ../rules/checks { Check }
 import ./groups { Group }
 
 pub data Candidate { ranks: List<Size>, score: Int }
@@ -14,7 +15,7 @@ pub type Search {
   // The valid combinations so far, with the best first.
   pub readonly found: List<Candidate> = [],
   // The links that have rejected a combination.
-  pub readonly conflicts: Set<Size> = Set(),
+  conflicts: Set<Size> = Set(),
   pub readonly steps: Size = 0,
   open: Heap<Branch> = Heap(),
 }
@@ -54,6 +55,11 @@ pub fn Search.new(take group: Group) -> Search {
 
 // No valid combination that's still to be found scores more than this. It's none if none is left.
 pub fn Search.ceiling(self) -> Int? { @open.peek()?.score }
+
+// The checks that have rejected a combination.
+pub fn Search.failed_checks(self) -> List<Check> {
+  @conflicts.map(link => @group.links[link].constraint.check)
+}
 
 // Tries one more combination.
 pub fn Search.step(edit self) {

@@ -1,4 +1,3 @@
-import ../rules/checks { Check }
 import ../rules/forms { Field, Form }
 import ../scans { Alternative }
 
@@ -39,6 +38,5 @@ test "a failed check rules out every combination of the fields that it doesn't r
   var search = Search(groups.split(form, [List.filled(60, doubt), [doubt]])[0])
   search.step()
   expect search.ceiling() is none and search.found.is_empty()
-  expect search.conflicts.map(link => search.group.links[link].constraint.check.name)
-    == ["range of short"]
+  expect search.failed_checks().map(check => check.name) == ["range of short"]
 }

@@ -1,0 +1,93 @@
+fn bill() -> Form {
+  Form(["net", "tax", "total"].map(name => Field(name, :decimal(2))), [
+    Check.sum(["net", "tax"], total: "total"),
+  ])
+}
+
+// The scanner's first choices don't add up.
+fn misread_bill() -> Scan {
+  var scan = Scan()
+  scan.set_text("total", "15.60")
+  scan.set_text("net", "18.00")
+  scan.set_text("tax", "2.60")
+  scan
+}
+
+// It can be mended as 13.00 + 2.60 for 100 points, or as 18.00 + 1.60 = 19.60 for 700.
+fn doubtful_bill() -> Scan {
+  var scan = misread_bill()
+  scan.offer("net", 1, '3', score: -100)
+  scan.offer("tax", 0, '1', score: -300)
+  scan.offer("total", 1, '9', score: -400)
+  scan
+}
+
+test "a sum overrules the scanner's first choice" {
+  :accepted(choice) =
+    choose(bill(), doubtful_bill(), margin: 599).verdict else panic("not accepted")
+  expect choice.best.fields.values() == ["13.00", "2.60", "15.60"] and choice.best.score == -100
+  expect choice.runner_up?.fields.values() == ["18.00", "1.60", "19.60"]
+  expect choice.lead == :exactly(600)
+}
+
+test "a rival that's exactly the margin behind is within it" {
+  expect choose(bill(), doubtful_bill(), margin: 600).verdict is :too_close(_)
+}
+
+test "a tie is never accepted" {
+  var scan = Scan()
+  scan.set("a", [[Alternative('8', 7), Alternative('3', 7)]])
+  expect choose(Form([Field("a", :digits)]), scan, margin: 0).verdict
+    is :too_close(Choice { lead: :exactly(0), .. })
+}
+
+test "the only valid record clears any margin, even if a character was offered twice" {
+  var scan = misread_bill()
+  for _ in 0..2 { scan.offer("net", 1, '3', score: -100) }
+  expect choose(bill(), scan, margin: Int.max_value(), work_limit: Int.max_value()).verdict
+    is :accepted(Choice { lead: :unrivaled, runner_up: none, .. })
+}
+
+test "running out of work isn't finding no valid reading" {
+  expect choose(bill(), doubtful_bill(), margin: 0, work_limit: 0).verdict == :out_of_work(none)
+  expect choose(bill(), misread_bill(), margin: 0, work_limit: 0).verdict
+    == :no_valid_reading(Obstacle {
+      fields: ["net", "tax", "total"],
+      checks: ["net + tax = total"],
+    })
+}
+
+test "without a runner-up, a record is accepted only as far as its rivals were ruled out" {
+  :accepted(choice) =
+    choose(bill(), doubtful_bill(), margin: 199, work_limit: 1).verdict else panic("not accepted")
+  expect choice.lead == :at_least(200) and choice.runner_up is none
+  expect choose(bill(), doubtful_bill(), margin: 200, work_limit: 1).verdict == :out_of_work(choice)
+}
+
+test "a position where nothing fits the format has no valid reading" {
+  var scan = doubtful_bill()
+  scan.set_text("tax", "2.6O")
+  expect choose(bill(), scan, margin: 0).verdict
+    == :no_valid_reading(Obstacle { fields: ["tax"], checks: ["format of tax"] })
+}
+
+test "a blank field is judged by its format, and a blank form is accepted" {
+  var scan = Scan()
+  expect choose(Form([]), scan, margin: 0).verdict is :accepted(_)
+  scan.set_text("a", "")
+  expect choose(Form([Field("a", :anything)]), scan, margin: 0).verdict is :accepted(_)
+  expect choose(Form([Field("a", :decimal(2))]), scan, margin: 0).verdict is :no_valid_reading(_)
+}
+
+test "a scan has to have just the form's fields" {
+  expect choose(bill(), Scan(), margin: 0) fails :missing_field("net")
+  var scan = doubtful_bill()
+  scan.set_text("tip", "1.00")
+  expect choose(bill(), scan, margin: 0) fails :unknown_field("tip")
+}
+
+test "likelihoods become scores that add" {
+  expect score_of(1.0) == 0 and score_of(0.5) == -301 and score_of(100.0) == 2000
+  expect score_of(1e-300) == -300_000
+  expect score_of(each(0.0, -0.5, F64.infinity(), 0.0 / 0.0)) is none
+}
