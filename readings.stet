@@ -12,6 +12,7 @@ import ./rules/formats
 import ./rules/forms
 import ./scans
 import ./search/groups
+import ./search/inspection { position_to_inspect }
 import ./search/search { Search }
 import ./search/standing
 
@@ -40,6 +41,9 @@ pub const default_work_limit = 100_000
 
 pub data Report {
   verdict: Verdict,
+  // Where a person could most usefully look. If there's a runner-up, it differs from the best
+  // there.
+  inspect: Position?,
   // The number of combinations that were tried after the scanner's first choices.
   work: Int,
 }
@@ -70,13 +74,18 @@ pub fn choose(
 ) -> Report fails ScanError {
   page = page_of(form, scan)
   parts = groups.split(form, page) catch unreadable {
-    field = unreadable.position.field
-    return Report { verdict: :no_valid_reading(obstacle_of([checks.format_check(field)])), work: 0 }
+    obstacle = obstacle_of([checks.format_check(unreadable.position.field)])
+    return Report { verdict: :no_valid_reading(obstacle), inspect: unreadable.position, work: 0 }
   }
 
   searches = standing.run(parts, work_limit)
   Report {
     verdict: judge(form, page, searches, margin),
+    inspect: if standing.weakest(searches) is some(index) {
+      position_to_inspect(searches[index])
+    } else {
+      none
+    },
     work: searches.sum(search => search.steps),
   }
 }

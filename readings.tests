@@ -86,6 +86,30 @@ test "a scan has to have just the form's fields" {
   expect choose(bill(), scan, margin: 0) fails :unknown_field("tip")
 }
 
+test "a person is sent to where a check overruled the scanner, and settles the matter" {
+  var scan = doubtful_bill()
+  position = Position { field: "net", index: 1 }
+  expect choose(bill(), scan, margin: 1000, work_limit: each(0, 1, 100)).inspect == position
+
+  (seen, total) = each(('3', "15.60"), ('8', "19.60"))
+  scan.confirm(position, Char(seen))
+  :accepted(choice) = choose(bill(), scan, margin: 1000).verdict else panic("not accepted")
+  expect choice.best.fields.get("total") == total
+}
+
+test "a doubt that the checks have settled isn't worth a look" {
+  var scan = doubtful_bill()
+  scan.offer("tax", 3, '9', score: 500)
+  expect choose(bill(), scan, margin: 1000).inspect == Position { field: "net", index: 1 }
+}
+
+test "with no valid reading, a position is named only if nothing offered there fits" {
+  var scan = misread_bill()
+  expect choose(bill(), scan, margin: 0).inspect is none
+  scan.set_text("tax", "2.6O")
+  expect choose(bill(), scan, margin: 0).inspect == Position { field: "tax", index: 3 }
+}
+
 test "likelihoods become scores that add" {
   expect score_of(1.0) == 0 and score_of(0.5) == -301 and score_of(100.0) == 2000
   expect score_of(1e-300) == -300_000

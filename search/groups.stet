@@ -90,6 +90,8 @@ fn link_of(constraint: Constraint, spans: Map<Size, Span>) -> Link {
   link
 }
 
+pub fn Group.all_slots(self) -> List<Size> { List.filled_by(@slots.size, slot => Size(slot)) }
+
 pub fn Group.score(self, ranks: [Size]) -> Int {
   var total = 0
   for index, slot in @slots { total += slot.options[ranks[index]].score }

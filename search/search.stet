@@ -99,12 +99,7 @@ fn Search.keep_open(edit self, trail: Frozen<Trail>, region: Region, conflict: S
 }
 
 fn cheapest_slot(group: Group, region: Region, conflict: Size?) -> Size? {
-  slots: List<Size> = if conflict is some(link) {
-    group.links[link].scope
-  } else {
-    List.filled_by(group.slots.size, slot => Size(slot))
-  }
-
+  slots = if conflict is some(link) { group.links[link].scope } else { group.all_slots() }
   slots
     .filter(slot => can_advance(group, region, slot))
     .min_by(slot => cost_to_advance(group, region, slot))
