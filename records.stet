@@ -7,6 +7,10 @@ import ./search/search { Search }
 // A valid record, with its fields in the form's order.
 pub data Reading { fields: Map<Text, Text>, score: Int }
 
+Reading is Shown {
+  fn text(self) -> Text { @fields.map((name, text) => "{name}={text}").join(" ") }
+}
+
 // Takes the best combination of each group, or the second best of the one at `second_in`.
 pub fn assemble(
   form: Form,

@@ -14,6 +14,16 @@ pub type Lead =
   // There's no other valid record.
   | unrivaled
 
+Lead is Shown {
+  fn text(self) -> Text {
+    match self {
+      :exactly(points) => "a lead of {points}"
+      :at_least(points) => "a lead of at least {points}"
+      :unrivaled => "no rival"
+    }
+  }
+}
+
 pub type Standing = impossible | unsolved | solved(Lead)
 
 // A rival that's exactly the margin behind is within it, so a tie never clears one.
