@@ -1,0 +1,79 @@
+// Runs large and hard pages at the default work limit, and prints how long each takes.
+
+import readings { Alternative, Check, Field, Form, Report, Scan, choose, default_work_limit }
+
+// Each character could also be the digit that's two higher, so no doubt can change a sum's parity.
+fn doubtful(text: Str, seed: Int) -> List<List<Alternative>> {
+  var positions = List<List<Alternative>>()
+  for index, char in text.char_list() {
+    var offered: List<Alternative> = [Alternative(char, 0)]
+    if char.to_digit(10) is some(digit) {
+      offered.push(Alternative(Char("2345678901"[digit]), -100 - (seed * 7 + index) * 37 % 900))
+    }
+
+    positions.push(offered)
+  }
+
+  positions
+}
+
+// A column of amounts whose total is a cent out, whichever characters are chosen.
+fn hopeless_sum(rows: Size, work_limit: Int) -> Report {
+  names = List.filled_by(rows, row => "row {row}")
+  var scan = Scan()
+  for row, name in names { scan.set(name, doubtful("120.00", row)) }
+  scan.set("total", doubtful("{120 * rows}.01", rows))
+  fields = scan.fields.map((name, _) => Field(name, :decimal(2)))
+  choose(Form(fields, [Check.sum(names, "total")]), scan, margin: 50, work_limit)
+}
+
+// Unrelated card numbers, each with its last digit misread.
+fn many_cards(count: Size) -> Report {
+  names = List.filled_by(count, card => "card {card}")
+  var scan = Scan()
+  for card, name in names {
+    scan.set(name, doubtful("4111111111111117", card))
+    scan.offer(name, 15, '1', score: -10)
+  }
+
+  checks = names.map(name => Check.check_digit(:luhn, [name]))
+  choose(Form(names.map(name => Field(name, :digits)), checks), scan, margin: 50)
+}
+
+fn is_all_eights(texts: [Text]) -> Bool { not texts[0].has('3') }
+
+// Every position is a tie, and every one has to change, which makes the longest trail of splits.
+fn long_field(width: Size) -> Report {
+  var scan = Scan()
+  scan.set("code", List.filled(width, [Alternative('3', 0), Alternative('8', 0)]))
+  form = Form([Field("code", :digits)], [Check.custom("eights", ["code"], is_all_eights)])
+  choose(form, scan, margin: 0, work_limit: 2 * width)
+}
+
+fn timed<E>(name: Str, is_right: fn() -> Bool fails E) {
+  start = Clock.monotonic()
+  if not is_right() { panic("a wrong answer for {name}") }
+  Console.print("{name}: {Clock.monotonic() - start}")
+}
+
+fn main() {
+  timed("a sum of 30 rows", () => {
+    report = hopeless_sum(30, default_work_limit)
+    report.verdict is :out_of_work(none) and report.work == default_work_limit
+  })
+
+  timed(
+    "a sum of 10,000 rows",
+    () => hopeless_sum(10_000, work_limit: 100).verdict is :out_of_work(none),
+  )
+
+  timed("10,000 cards", () => {
+    :accepted(choice) = many_cards(10_000).verdict else return false
+    choice.best.fields.all((_, text) => text == "4111111111111111")
+  })
+
+  timed("a field of 5,000 ties", () => {
+    :out_of_work(some(choice)) = long_field(5_000).verdict else return false
+    choice.best.fields.get("code") == "8".repeat(5_000)
+  })
+}
