@@ -90,11 +90,22 @@ fn link_of(constraint: Constraint, spans: Map<Size, Span>) -> Link {
   link
 }
 
-pub fn Group.all_slots(self) -> List<Size> { List.filled_by(@slots.size, slot => Size(slot)) }
+pub fn Group.all_slots(self) -> List<Size> {
+  claim result.size == @slots.size and every index, slot in result { slot == index }
+
+  List.filled_by(@slots.size, slot => Size(slot))
+}
 
 pub fn Group.score(self, ranks: [Size]) -> Int {
+  claim result == @exact_score(ranks)
+
   var total = 0
-  for index, slot in @slots { total += slot.options[ranks[index]].score }
+  for index, slot in @slots {
+    invariant total == range_list(0, index).sum(at => @score_at(at, ranks))
+
+    total += slot.options[ranks[index]].score
+  }
+
   total
 }
 
@@ -110,7 +121,25 @@ pub fn Group.text(self, span: Span, ranks: [Size]) -> Text {
 
 // The index of the first link that a combination fails, or none if it's valid.
 pub fn Group.conflict(self, ranks: [Size]) -> Size? {
-  @links.find_where(link => not link.passes(link.scope.map(slot => @char(slot, ranks))))
+  proved require @has(ranks)
+  claim match result {
+    some(index) => index < @links.size and not @satisfies(@links[index], ranks)
+    none => @is_valid(ranks)
+  }
+
+  for index, link in @links {
+    invariant every earlier in 0..index { @satisfies(@links[earlier], ranks) }
+
+    if not link.passes(@chars_read_by(link, ranks)) { return index }
+  }
+
+  none
+}
+
+fn Group.chars_read_by(self, link: Link, ranks: [Size]) -> List<Char> {
+  claim result == @spelling(link, ranks)
+
+  link.scope.map(slot => @char(slot, ranks))
 }
 
 // Takes a character for each slot in the scope.
@@ -122,4 +151,71 @@ pub fn Link.passes(self, chars: [Char]) -> Bool {
   }
 
   @constraint.passes(texts)
+}
+
+// Claims about a search are written in these terms.
+
+// Whether the ranks pick one option for each slot.
+pub spec fn Group.has(self, ranks: [Size]) -> Bool {
+  ranks.size == @slots.size
+    and every slot in 0..ranks.size { ranks[slot] < @slots[slot].options.size }
+}
+
+pub spec fn Group.is_valid(self, ranks: [Size]) -> Bool {
+  @has(ranks) and every link in @links { @satisfies(link, ranks) }
+}
+
+pub spec fn Group.satisfies(self, link: Link, ranks: [Size]) -> Bool {
+  link.accepts(@spelling(link, ranks))
+}
+
+pub spec fn Link.accepts(self, chars: [Char]) -> Bool {
+  opaque
+  chars.size <= 1 << 48 and @passes(chars) returns _ and @passes(chars)
+}
+
+pub spec fn Group.spelling(self, link: Link, ranks: [Size]) -> [Char] {
+  link.scope.map(slot => @option_at(slot, ranks).char)
+}
+
+pub spec fn Group.exact_score(self, ranks: [Size]) -> Int {
+  range_list(0, @slots.size).sum(at => @score_at(at, ranks))
+}
+
+pub spec fn Group.score_at(self, slot: Int, ranks: [Size]) -> Int { @option_at(slot, ranks).score }
+
+// A definition needs a value for every input, but no valid combination gets the stand-in.
+pub spec fn Group.option_at(self, slot: Int, ranks: [Size]) -> Alternative {
+  if 0 <= slot < min(@slots.size, ranks.size) and ranks[slot] < @slots[slot].options.size {
+    @slots[slot].options[ranks[slot]]
+  } else {
+    Alternative { char: ' ', score: 0 }
+  }
+}
+
+// A check can't tell two combinations apart if they agree on the slots that it reads.
+pub proof fn only_scope_matters(group: Group, link: Link, a: [Size], b: [Size]) {
+  require group.has(a), group.has(b)
+
+  spec agree = every slot in link.scope { slot >= a.size or a[slot] == b[slot] }
+  claim if agree { group.satisfies(link, a) == group.satisfies(link, b) }
+
+  prove if agree { group.spelling(link, a) == group.spelling(link, b) }
+}
+
+// A combination that's nowhere ahead of a corner loses at least what it loses at any one slot.
+pub proof fn later_ranks_score_less(group: Group, corner: [Size], ranks: [Size], slot: Size) {
+  require group.has(corner), group.has(ranks), slot < ranks.size
+  require every at in 0..ranks.size { corner[at] <= ranks[at] }
+  claim group.exact_score(corner) - group.exact_score(ranks)
+    >= group.score_at(slot, corner) - group.score_at(slot, ranks)
+
+  prove every at in 0..ranks.size { group.score_at(at, ranks) <= group.score_at(at, corner) }
+}
+
+pub proof fn one_change_in_score(group: Group, a: [Size], b: [Size], slot: Size) {
+  require group.has(a), group.has(b), slot < a.size
+  require every at in 0..a.size { at == slot or a[at] == b[at] }
+  claim group.exact_score(a) - group.exact_score(b)
+    == group.score_at(slot, a) - group.score_at(slot, b)
 }

@@ -5,6 +5,8 @@
 // one worth trying advances whichever of those slots costs least. That splits the region in two:
 // the part where that slot has advanced, and the part where it's pinned.
 
+part search_proofs
+
 import ../rules/checks { Check }
 import ./groups { Group }
 
@@ -30,6 +32,7 @@ type Trail = whole | advanced(Size, Frozen<Trail>) | pinned(Size, Frozen<Trail>)
 // A region whose corner has been tried.
 data Branch {
   trail: Frozen<Trail>,
+  region: ProofOnly<Region>,
   // The link that the corner failed, or none if it was valid.
   conflict: Size?,
   // The slot to advance next, and the score that the corner will then have.
@@ -46,6 +49,8 @@ fn is_before(a: Branch, b: Branch) -> Bool {
 
 // Starts by trying the scanner's first choices.
 pub fn Search.new(take group: Group) -> Search {
+  claim result.is_sound() and identical(result.group, old group) and result.steps == 0
+
   trail = Frozen.of(Trail.whole)
   region = replay(trail, group.slots.size)
   var search = Search { group }
@@ -54,7 +59,11 @@ pub fn Search.new(take group: Group) -> Search {
 }
 
 // No valid combination that's still to be found scores more than this. It's none if none is left.
-pub fn Search.ceiling(self) -> Int? { @open.peek()?.score }
+pub fn Search.ceiling(self) -> Int? {
+  claim if @is_sound() { @bounds_the_rest(result) } by { first_branch_is_best(self) }
+
+  @open.peek()?.score
+}
 
 // The checks that have rejected a combination.
 pub fn Search.failed_checks(self) -> List<Check> {
@@ -63,24 +72,67 @@ pub fn Search.failed_checks(self) -> List<Check> {
 
 // Tries one more combination.
 pub fn Search.step(edit self) {
-  branch = @open.pop(is_before) else panic("a search without a ceiling has no next step")
+  proved require @is_sound()
+  claim @is_sound() and identical(@group, old @group) and @steps == old @steps + 1
+
+  branch = @take_best_branch()
+  spec before = branch.region
+  slot = branch.slot
   @steps += 1
 
   var region = replay(branch.trail, @group.slots.size)
-  region.is_pinned[branch.slot] = true
-  @keep_open(
-    Frozen.of(Trail.pinned(branch.slot, branch.trail)),
-    region,
-    branch.conflict,
-    serial: 2 * @steps,
-  )
+  prove region.corner == before.corner and region.is_pinned == before.is_pinned
 
-  region.is_pinned[branch.slot] = false
-  region.corner[branch.slot] += 1
-  @try_corner(Frozen.of(Trail.advanced(branch.slot, branch.trail)), region)
+  region.is_pinned[slot] = true
+  spec stayed = region
+  pinned = Frozen.of(Trail.pinned(slot, branch.trail))
+  @keep_open(pinned, region, branch.conflict, serial: 2 * @steps)
+
+  region.is_pinned[slot] = false
+  region.corner[slot] += 1
+  @try_corner(Frozen.of(Trail.advanced(slot, branch.trail)), region)
+
+  prove @holds_each_once() by { split_is_exact(before, slot, stayed, region) }
+  prove @has_found_the_best() by {
+    groups.one_change_in_score(@group, before.corner, region.corner, slot)
+    if @found.size > (old @found).size { next_best_keeps_order(old self, self) }
+  }
+}
+
+fn Search.take_best_branch(edit self) -> Branch {
+  proved require @is_sound()
+  claim @is_queue_sound() and result.is_ready(@group) and (old self).bounds_the_rest(result.score)
+  claim every ranks: List<Size> {
+    if @group.is_valid(ranks) {
+      @times_held(ranks) + Int(result.region.has_untried(ranks)) == 1
+    }
+  }
+
+  prove if @open.size > 0 { @bounds_the_rest(@open.items()[0].score) } by {
+    first_branch_is_best(self)
+  }
+
+  @open.pop(is_before) else panic("a search without a ceiling has no next step")
 }
 
 fn Search.try_corner(edit self, trail: Frozen<Trail>, region: Region) {
+  proved require leads_to(@group, trail, region), @is_queue_sound()
+  claim @is_queue_sound()
+  claim if @group.is_valid(region.corner) {
+    @found.size == old @found.size + 1
+      and @found[..old @found.size] == old @found
+      and @found[old @found.size].ranks == region.corner
+      and @found[old @found.size].score == @group.exact_score(region.corner)
+  } else {
+    @found == old @found
+  }
+
+  claim every ranks: List<Size> {
+    if @group.is_valid(ranks) {
+      @times_held(ranks) == (old self).times_held(ranks) + Int(region.has(ranks))
+    }
+  }
+
   conflict = @group.conflict(region.corner)
   if conflict is some(link) {
     @conflicts.add(link)
@@ -93,12 +145,32 @@ fn Search.try_corner(edit self, trail: Frozen<Trail>, region: Region) {
 
 // Queues the rest of a region, unless no slot that could help is free to advance.
 fn Search.keep_open(edit self, trail: Frozen<Trail>, region: Region, conflict: Size?, serial: Int) {
+  proved require leads_to(@group, trail, region),
+    explains(@group, region, conflict),
+    @is_queue_sound()
+  claim @is_queue_sound()
+  claim every ranks: List<Size> {
+    if @group.is_valid(ranks) {
+      @times_held(ranks) == (old self).times_held(ranks) + Int(region.has_untried(ranks))
+    }
+  }
+
   slot = cheapest_slot(@group, region, conflict) else return
   score = @group.score(region.corner) - cost_to_advance(@group, region, slot)
-  @open.push(Branch { trail, conflict, slot, score, serial }, is_before)
+  @open.push(Branch { trail, region: proof_only(region), conflict, slot, score, serial }, is_before)
 }
 
 fn cheapest_slot(group: Group, region: Region, conflict: Size?) -> Size? {
+  proved require region.is_in(group), explains(group, region, conflict)
+  claim if result is some(slot) { is_free(group, region, slot) }
+  claim every ranks: List<Size> {
+    if group.is_valid(ranks) and region.has_untried(ranks) {
+      result is some(slot) and group.exact_score(ranks) <= score_after(group, region, slot)
+    }
+  } by {
+    some_slot_has_to_advance(group, region, conflict, ranks)
+  }
+
   slots = if conflict is some(link) { group.links[link].scope } else { group.all_slots() }
   slots
     .filter(slot => can_advance(group, region, slot))
@@ -115,9 +187,21 @@ fn cost_to_advance(group: Group, region: Region, slot: Size) -> Int {
 }
 
 fn replay(trail: Frozen<Trail>, size: Size) -> Region {
+  claim result.corner.size == size and result.is_pinned.size == size
+  claim every slot in 0..size {
+    result.corner[slot] == rank_in(trail, slot)
+      and result.is_pinned[slot] == is_pinned_in(trail, slot)
+  }
+
   var region = Region { corner: List.filled(size, Size(0)), is_pinned: List.filled(size, false) }
   var rest: read Trail = trail.value
   loop {
+    invariant region.corner.size == size and region.is_pinned.size == size
+    invariant every slot in 0..size {
+      region.corner[slot] + rank_in(rest, slot) == rank_in(trail, slot)
+        and (region.is_pinned[slot] or is_pinned_in(rest, slot)) == is_pinned_in(trail, slot)
+    }
+
     match rest {
       :whole => return region
       :advanced(slot, earlier) => {
@@ -130,4 +214,35 @@ fn replay(trail: Frozen<Trail>, size: Size) -> Region {
       }
     }
   }
+}
+
+// Each valid combination has been found once, or else is waiting in one branch.
+pub spec fn Search.is_sound(self) -> Bool {
+  @has_found_the_best() and @is_queue_sound() and @holds_each_once()
+}
+
+// No valid combination that's still to be found scores more. If it's none, all have been found.
+pub spec fn Search.bounds_the_rest(self, ceiling: Int?) -> Bool {
+  every ranks: List<Size> {
+    if @group.is_valid(ranks) and not is_among(@found, ranks) {
+      ceiling is some(score) and @group.exact_score(ranks) <= score
+    }
+  }
+}
+
+// Each candidate is valid, and only those that were found before it score more.
+pub spec fn Search.has_found_the_best(self) -> Bool {
+  every index, candidate in @found {
+    @group.is_valid(candidate.ranks)
+      and candidate.score == @group.exact_score(candidate.ranks)
+      and every ranks: List<Size> {
+        if @group.is_valid(ranks) and @group.exact_score(ranks) > candidate.score {
+          is_among(@found[..index], ranks)
+        }
+      }
+  }
+}
+
+pub spec fn is_among(found: [Candidate], ranks: [Size]) -> Bool {
+  any candidate in found { candidate.ranks == ranks }
 }

@@ -1,0 +1,166 @@
+// Why a search loses no valid combination, and finds them in order.
+
+part of search
+
+spec fn Search.holds_each_once(self) -> Bool {
+  every ranks: List<Size> {
+    if @group.is_valid(ranks) { @times_held(ranks) == 1 }
+  }
+}
+
+spec fn Search.times_held(self, ranks: [Size]) -> Int {
+  @found.count(candidate => candidate.ranks == ranks)
+    + @open.items().count(branch => branch.region.has_untried(ranks))
+}
+
+spec fn Search.is_queue_sound(self) -> Bool {
+  is_heap(@open.items(), is_before) and every branch in @open.items() { branch.is_sound(@group) }
+}
+
+// Nothing that's left in it scores more than its next combination.
+spec fn Branch.is_sound(self, group: Group) -> Bool {
+  opaque
+  @is_ready(group) and every ranks: List<Size> {
+    if group.is_valid(ranks) and @region.has_untried(ranks) { group.exact_score(ranks) <= @score }
+  }
+}
+
+spec fn Branch.is_ready(self, group: Group) -> Bool {
+  leads_to(group, @trail, @region)
+    and explains(group, @region, @conflict)
+    and is_free(group, @region, @slot)
+    and @score == score_after(group, @region, @slot)
+}
+
+spec fn Region.is_in(self, group: Group) -> Bool {
+  group.has(@corner) and @is_pinned.size == @corner.size
+}
+
+spec fn Region.has(self, ranks: [Size]) -> Bool {
+  ranks.size == @corner.size and @is_pinned.size == @corner.size and every slot in 0..ranks.size {
+    if @is_pinned[slot] { ranks[slot] == @corner[slot] } else { ranks[slot] >= @corner[slot] }
+  }
+}
+
+spec fn Region.has_untried(self, ranks: [Size]) -> Bool { @has(ranks) and ranks != @corner }
+
+spec fn leads_to(group: Group, trail: Trail, region: Region) -> Bool {
+  region.is_in(group) and every slot in 0..region.corner.size {
+    region.corner[slot] == rank_in(trail, slot)
+      and region.is_pinned[slot] == is_pinned_in(trail, slot)
+  }
+}
+
+spec fn rank_in(trail: Trail, slot: Int) -> Int {
+  match trail {
+    :whole => 0
+    :advanced(at, earlier) => rank_in(earlier, slot) + Int(at == slot)
+    :pinned(_, earlier) => rank_in(earlier, slot)
+  }
+}
+
+spec fn is_pinned_in(trail: Trail, slot: Int) -> Bool {
+  match trail {
+    :whole => false
+    :advanced(_, earlier) => is_pinned_in(earlier, slot)
+    :pinned(at, earlier) => at == slot or is_pinned_in(earlier, slot)
+  }
+}
+
+// The corner really does fail the link that's blamed.
+spec fn explains(group: Group, region: Region, conflict: Size?) -> Bool {
+  if conflict is some(link) {
+    link < group.links.size and not group.satisfies(group.links[link], region.corner)
+  } else {
+    true
+  }
+}
+
+spec fn could_help(group: Group, conflict: Size?, slot: Int) -> Bool {
+  if conflict is some(link) {
+    link < group.links.size and any read in group.links[link].scope { read == slot }
+  } else {
+    true
+  }
+}
+
+spec fn is_free(group: Group, region: Region, slot: Int) -> Bool {
+  region.is_in(group)
+    and 0 <= slot < group.slots.size
+    and not region.is_pinned[slot]
+    and region.corner[slot] + 1 < group.slots[slot].options.size
+}
+
+spec fn score_after(group: Group, region: Region, slot: Int) -> Int {
+  require is_free(group, region, slot)
+
+  options = group.slots[slot].options
+  group.exact_score(region.corner)
+    - options[region.corner[slot]].score
+    + options[region.corner[slot] + 1].score
+}
+
+proof fn some_slot_has_to_advance(group: Group, region: Region, conflict: Size?, ranks: [Size]) {
+  require region.is_in(group), explains(group, region, conflict)
+  require group.is_valid(ranks), region.has_untried(ranks)
+  claim any slot in 0..ranks.size {
+    could_help(group, conflict, slot)
+      and is_free(group, region, slot)
+      and group.exact_score(ranks) <= score_after(group, region, slot)
+  }
+
+  if conflict is some(link) {
+    groups.only_scope_matters(group, group.links[link], ranks, region.corner)
+  }
+
+  prove any slot in 0..ranks.size {
+    could_help(group, conflict, slot) and ranks[slot] != region.corner[slot]
+  }
+
+  prove every slot in 0..ranks.size {
+    if ranks[slot] != region.corner[slot] {
+      is_free(group, region, slot) and group.exact_score(ranks) <= score_after(group, region, slot)
+    }
+  } by {
+    groups.later_ranks_score_less(group, region.corner, ranks, slot)
+  }
+}
+
+proof fn first_branch_is_best(search: Search) {
+  require search.is_sound()
+
+  spec branches = search.open.items()
+  claim search.bounds_the_rest(if branches.size > 0 { some(branches[0].score) } else { none })
+
+  heap_root_is_minimum(branches, is_before)
+}
+
+// Whatever was untried in a region is in exactly one of its two parts.
+proof fn split_is_exact(region: Region, slot: Size, stayed: Region, moved: Region) {
+  require slot < region.corner.size == region.is_pinned.size, not region.is_pinned[slot]
+  require stayed.corner == region.corner,
+    stayed.is_pinned == region.is_pinned.with_item_at(slot, true)
+  require moved.is_pinned == region.is_pinned, moved.corner.size == region.corner.size
+  require every at, rank in moved.corner { rank == region.corner[at] + Int(at == slot) }
+  claim every ranks: List<Size> {
+    Int(region.has_untried(ranks)) == Int(stayed.has_untried(ranks)) + Int(moved.has(ranks))
+  }
+}
+
+proof fn next_best_keeps_order(before: Search, after: Search) {
+  spec known = before.found.size
+
+  require identical(before.group, after.group), before.has_found_the_best()
+  require after.found.size == known + 1, after.found[..known] == before.found
+
+  spec next = after.found[known]
+
+  require after.group.is_valid(next.ranks), next.score == after.group.exact_score(next.ranks)
+  require before.bounds_the_rest(next.score)
+
+  claim after.has_found_the_best()
+
+  prove every index in 0..known {
+    after.found[..index] == before.found[..index] and after.found[index] == before.found[index]
+  }
+}
