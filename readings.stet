@@ -14,7 +14,7 @@ import ./scans
 import ./search/groups
 import ./search/inspection { position_to_inspect }
 import ./search/search { Search }
-import ./search/standing
+import ./search/standing { Picks, are_the_best, are_valid, leads_by, shortfall }
 
 pub type Form = forms.Form
 pub type Field = forms.Field
@@ -72,6 +72,11 @@ pub fn choose(
   margin: Margin,
   work_limit: Work = default_work_limit,
 ) -> Report fails ScanError {
+  claim if succeeds { result.work <= work_limit }
+  claim if succeeds and result.verdict is :too_close(choice) {
+    choice.runner_up is not none and choice.lead is :exactly(points) and points <= margin
+  }
+
   page = page_of(form, scan)
   parts = groups.split(form, page) catch unreadable {
     obstacle = obstacle_of([checks.format_check(unreadable.position.field)])
@@ -108,15 +113,30 @@ fn judge(
   searches: [Search],
   margin: Margin,
 ) -> Verdict {
-  weakest = standing.weakest(searches)
-  var lead = Lead.unrivaled
-  if weakest is some(index) {
-    search = searches[index]
-    lead = match standing.standing_of(search) {
-      :impossible => return :no_valid_reading(obstacle_of(search.failed_checks()))
-      :unsolved => return :out_of_work(none)
-      :solved(found) => found
+  proved require every search in searches { search.is_sound() }
+  claim if result is :accepted(choice) | :too_close(choice) | :out_of_work(some(choice)) {
+    leads_by(searches, choice.lead)
+  }
+
+  // A record is never accepted while another valid one is within the margin.
+  claim every picks: Picks {
+    if result is :accepted(_) and are_valid(searches, picks) {
+      are_the_best(searches, picks) or shortfall(searches, picks) > margin
     }
+  }
+
+  claim if result is :no_valid_reading(_) {
+    every picks: Picks { not are_valid(searches, picks) }
+  }
+
+  weakest = standing.weakest(searches)
+  lead = match standing.standing_of_page(searches) {
+    :impossible => {
+      search = searches[weakest else panic("a page without fields is never impossible")]
+      return :no_valid_reading(obstacle_of(search.failed_checks()))
+    }
+    :unsolved => return :out_of_work(none)
+    :solved(found) => found
   }
 
   best = records.assemble(form, page, searches)

@@ -2,11 +2,19 @@
 
 import ../scans { Position }
 import ./groups { Group, Slot }
-import ./search { Search }
+import ./search { Search, runner_up_differs }
 import ./standing { standing_of }
 
 // It's none if choosing among the offered characters couldn't change the answer.
 pub fn position_to_inspect(search: Search) -> Position? {
+  // Where there's a runner-up, a position is named, and the two have different options there.
+  claim if search.is_sound() and search.found.size > 1 {
+    any index, slot in search.group.slots {
+      result == slot.position and search.found[0].ranks[index] != search.found[1].ranks[index]
+    }
+  }
+
+  proof runner_up_differs(search)
   group = search.group
   slot = try match standing_of(search) {
     :impossible | :solved(:unrivaled) => none

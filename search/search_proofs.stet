@@ -164,3 +164,9 @@ proof fn next_best_keeps_order(before: Search, after: Search) {
     after.found[..index] == before.found[..index] and after.found[index] == before.found[index]
   }
 }
+
+pub proof fn runner_up_differs(search: Search) {
+  claim if search.is_sound() and search.found.size > 1 {
+    search.found[0].ranks != search.found[1].ranks
+  }
+}

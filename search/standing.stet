@@ -35,6 +35,13 @@ pub fn Lead.clears(self, margin: Int) -> Bool {
 }
 
 pub fn standing_of(search: Search) -> Standing {
+  claim (result is :solved(_)) == (search.found.size > 0)
+  claim if result is :solved(:exactly(points)) {
+    search.found.size > 1 and points == search.found[0].score - search.found[1].score
+  }
+
+  claim if search.is_sound() { is_true_of_group(result, search) }
+
   match (search.found[..], search.ceiling()) {
     ([], none) => :impossible
     ([], some(_)) => :unsolved
@@ -59,18 +66,55 @@ fn strength(search: Search) -> (Int, Int, Int) {
 }
 
 // The index of the weakest group's search. It's none only for a page without fields.
-pub fn weakest(searches: [Search]) -> Size? { searches.find_min_by(strength) }
+pub fn weakest(searches: [Search]) -> Size? {
+  claim (result is none) == searches.is_empty()
+  claim if result is some(index) {
+    index < searches.size and every search in searches {
+      is_as_strong(standing_of(search), standing_of(searches[index]))
+    }
+  }
+
+  searches.find_min_by(strength)
+}
+
+pub fn standing_of_page(searches: [Search]) -> Standing {
+  proved require every search in searches { search.is_sound() }
+  claim if result is :impossible {
+    every picks: Picks { not are_valid(searches, picks) }
+  }
+
+  claim if result is :solved(lead) { leads_by(searches, lead) } by {
+    if result is :solved(lead) { a_page_leads_as_its_groups_do(searches, lead) }
+  }
+
+  if weakest(searches) is some(index) { standing_of(searches[index]) } else { :solved(:unrivaled) }
+}
 
 // Works on the weakest group until the page is settled or the limit is reached.
 pub fn run(take groups: List<Group>, work_limit: Int) -> List<Search> {
+  claim every search in result { search.is_sound() }
+  claim result.size == (old groups).size
+    and every index, search in result { identical(search.group, (old groups)[index]) }
+  claim result.sum(search => search.steps) <= max(work_limit, 0)
+
   var searches = List<Search>(), turns = Heap<Turn>()
-  for group in take groups {
+  for index, group in take groups {
+    invariant searches.size == index and searches.sum(search => search.steps) == 0
+    invariant every at, search in searches {
+      search.is_sound() and identical(search.group, (old groups)[at])
+    }
+
     search = Search(group)
-    turns.push(Turn { strength: strength(search), index: searches.size }, is_weaker)
+    turns.push(Turn { strength: strength(search), index }, is_weaker)
     searches.push(search)
   }
 
-  for _ in 0..work_limit {
+  for work in 0..work_limit {
+    invariant searches.size == (old groups).size and searches.sum(search => search.steps) == work
+    invariant every at, search in searches {
+      search.is_sound() and identical(search.group, (old groups)[at])
+    }
+
     Turn { index, .. } = turns.pop(is_weaker) else break
     if not standing_of(searches[index]).is_open() { break }
     searches[index].step()
@@ -83,3 +127,82 @@ pub fn run(take groups: List<Group>, work_limit: Int) -> List<Search> {
 data Turn { strength: (Int, Int, Int), index: Size }
 
 fn is_weaker(a: Turn, b: Turn) -> Bool { (a.strength, a.index) < (b.strength, b.index) }
+
+// In claims, a record is a combination for each group.
+pub type Picks = List<List<Size>>
+
+pub spec fn are_valid(searches: [Search], picks: Picks) -> Bool {
+  picks.size == searches.size
+    and every index, search in searches { search.group.is_valid(picks[index]) }
+}
+
+pub spec fn are_the_best(searches: [Search], picks: Picks) -> Bool {
+  picks.size == searches.size and every index, search in searches {
+    search.found.size > 0 and picks[index] == search.found[0].ranks
+  }
+}
+
+// How far a record's score is below the best one's.
+pub spec fn shortfall(searches: [Search], picks: Picks) -> Int {
+  range_list(0, searches.size).sum(index => shortfall_at(searches, picks, index))
+}
+
+spec fn shortfall_at(searches: [Search], picks: Picks, index: Int) -> Int {
+  if not 0 <= index < min(searches.size, picks.size) or searches[index].found.size == 0 { return 0 }
+  searches[index].found[0].score - searches[index].group.exact_score(picks[index])
+}
+
+// No other valid record is nearer to the best than the lead says, and none is ahead of it.
+pub spec fn leads_by(searches: [Search], lead: Lead) -> Bool {
+  every picks: Picks {
+    if are_valid(searches, picks) and not are_the_best(searches, picks) {
+      lead.allows_rival(shortfall(searches, picks))
+    }
+  }
+}
+
+pub spec fn Lead.allows_rival(self, behind: Int) -> Bool {
+  self is :exactly(points) | :at_least(points) and behind >= max(points, 0)
+}
+
+spec fn is_true_of_group(standing: Standing, search: Search) -> Bool {
+  match standing {
+    :impossible => every ranks: List<Size> { not search.group.is_valid(ranks) }
+    :unsolved => true
+    :solved(lead) => group_leads_by(search, lead)
+  }
+}
+
+spec fn group_leads_by(search: Search, lead: Lead) -> Bool {
+  search.found.size > 0 and every ranks: List<Size> {
+    if search.group.is_valid(ranks) and ranks != search.found[0].ranks {
+      lead.allows_rival(search.found[0].score - search.group.exact_score(ranks))
+    }
+  }
+}
+
+spec fn is_as_strong(standing: Standing, other: Standing) -> Bool {
+  match other {
+    :impossible | :unsolved => true
+    :solved(:unrivaled) => standing is :solved(:unrivaled)
+    :solved(:exactly(least) | :at_least(least)) => standing is :solved(lead)
+      and (lead is :unrivaled or (lead is :exactly(points) | :at_least(points) and points >= least))
+  }
+}
+
+proof fn a_page_leads_as_its_groups_do(searches: [Search], lead: Lead) {
+  require every search in searches { search.has_found_the_best() and group_leads_by(search, lead) }
+  claim leads_by(searches, lead)
+
+  prove every picks: Picks {
+    every index in 0..searches.size {
+      if are_valid(searches, picks) {
+        shortfall(searches, picks) >= shortfall_at(searches, picks, index)
+      }
+    }
+  } by {
+    prove if are_valid(searches, picks) {
+      every at in 0..searches.size { shortfall_at(searches, picks, at) >= 0 }
+    }
+  }
+}
