@@ -58,10 +58,17 @@ pub type Verdict =
   // Every combination was ruled out, so more work wouldn't help.
   | no_valid_reading(Obstacle)
 
-// There's a runner-up just when the lead is exact.
 pub data Choice { best: Reading, lead: Lead, runner_up: Reading? }
 
-// No reading of these fields passes all of these checks.
+// There's a runner-up just when the lead is exact, and it's that far behind.
+spec fn Choice.is_consistent(self) -> Bool {
+  match @runner_up {
+    some(rival) => @lead is :exactly(points) and points == @best.score - rival.score
+    none => @lead is not :exactly(_)
+  }
+}
+
+// No reading that fits these fields' formats passes all of these checks.
 pub data Obstacle { fields: List<Text>, checks: List<Text> }
 
 // Searches for the best valid record and its runner-up. The best is accepted only if every other
@@ -115,7 +122,7 @@ fn judge(
 ) -> Verdict {
   proved require every search in searches { search.is_sound() }
   claim if result is :accepted(choice) | :too_close(choice) | :out_of_work(some(choice)) {
-    leads_by(searches, choice.lead)
+    leads_by(searches, choice.lead) and choice.is_consistent()
   }
 
   // A record is never accepted while another valid one is within the margin.
@@ -146,6 +153,7 @@ fn judge(
     none
   }
 
+  proof if weakest is some(index) { records.second_choice_costs_its_gap(searches, index) }
   decide(Choice { best, lead, runner_up }, margin)
 }
 

@@ -18,8 +18,12 @@ pub fn assemble(
   searches: [Search],
   second_in: Size? = none,
 ) -> Reading {
+  claim result.score == total_score(searches, second_in)
+
   var texts = List.filled(form.fields.size, Text("")), score = 0
   for index, search in searches {
+    invariant score == range_list(0, index).sum(at => chosen_score(searches, second_in, at))
+
     candidate = search.found[if second_in == index { 1 } else { 0 }]
     score += candidate.score
     for field, span in search.group.spans {
@@ -47,4 +51,19 @@ fn is_offered(page: [List<List<Alternative>>], texts: [Text]) -> Bool {
   }
 
   true
+}
+
+pub spec fn total_score(searches: [Search], second_in: Size?) -> Int {
+  range_list(0, searches.size).sum(at => chosen_score(searches, second_in, at))
+}
+
+spec fn chosen_score(searches: [Search], second_in: Size?, index: Int) -> Int {
+  search = searches.get(index) else return 0
+  search.found.get(if second_in is some(at) and at == index { 1 } else { 0 })?.score else 0
+}
+
+pub proof fn second_choice_costs_its_gap(searches: [Search], index: Size) {
+  claim if index < searches.size and searches[index].found is [best, second, ..] {
+    total_score(searches, none) - total_score(searches, index) == best.score - second.score
+  }
 }

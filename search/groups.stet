@@ -73,6 +73,13 @@ fn slots_of(field: Field, positions: [List<Alternative>]) -> List<Slot> {
 
 // A character that's offered twice keeps only its higher score, or a record would be its own rival.
 fn ranked(take alternatives: List<Alternative>) -> List<Alternative> {
+  claim every option in result { (old alternatives).has(option) }
+  claim every offered in old alternatives {
+    any option in result {
+      option.char == offered.char and option.score >= offered.score
+    }
+  }
+
   alternatives.sort_by(each => (each.char, -each.score))
   alternatives.dedup_by(each => each.char)
   alternatives.sort_by(each => -each.score)
