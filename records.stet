@@ -22,8 +22,6 @@ pub fn assemble(
 
   var texts = List.filled(form.fields.size, Text("")), score = 0
   for index, search in searches {
-    invariant score == range_list(0, index).sum(at => chosen_score(searches, second_in, at))
-
     candidate = search.found[if second_in == index { 1 } else { 0 }]
     score += candidate.score
     for field, span in search.group.spans {

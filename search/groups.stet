@@ -107,11 +107,7 @@ pub fn Group.score(self, ranks: [Size]) -> Int {
   claim result == @exact_score(ranks)
 
   var total = 0
-  for index, slot in @slots {
-    invariant total == range_list(0, index).sum(at => @score_at(at, ranks))
-
-    total += slot.options[ranks[index]].score
-  }
+  for index, slot in @slots { total += slot.options[ranks[index]].score }
 
   total
 }
@@ -135,8 +131,6 @@ pub fn Group.conflict(self, ranks: [Size]) -> Size? {
   }
 
   for index, link in @links {
-    invariant every earlier in 0..index { @satisfies(@links[earlier], ranks) }
-
     if not link.passes(@chars_read_by(link, ranks)) { return index }
   }
 
@@ -206,8 +200,6 @@ pub proof fn only_scope_matters(group: Group, link: Link, a: [Size], b: [Size]) 
 
   spec agree = every slot in link.scope { slot >= a.size or a[slot] == b[slot] }
   claim if agree { group.satisfies(link, a) == group.satisfies(link, b) }
-
-  prove if agree { group.spelling(link, a) == group.spelling(link, b) }
 }
 
 // A combination that's nowhere ahead of a corner loses at least what it loses at any one slot.

@@ -60,7 +60,7 @@ pub fn Search.new(take group: Group) -> Search {
 
 // No valid combination that's still to be found scores more than this. It's none if none is left.
 pub fn Search.ceiling(self) -> Int? {
-  claim if @is_sound() { @bounds_the_rest(result) } by { first_branch_is_best(self) }
+  claim if @is_sound() { @bounds_the_rest(result) }
 
   @open.peek()?.score
 }
@@ -84,7 +84,6 @@ pub fn Search.step(edit self) {
   prove region.corner == before.corner and region.is_pinned == before.is_pinned
 
   region.is_pinned[slot] = true
-  spec stayed = region
   pinned = Frozen.of(Trail.pinned(slot, branch.trail))
   @keep_open(pinned, region, branch.conflict, serial: 2 * @steps)
 
@@ -92,7 +91,8 @@ pub fn Search.step(edit self) {
   region.corner[slot] += 1
   @try_corner(Frozen.of(Trail.advanced(slot, branch.trail)), region)
 
-  prove @holds_each_once() by { split_is_exact(before, slot, stayed, region) }
+  // Whatever was untried in the region is in exactly one of its two parts.
+  prove @holds_each_once()
   prove @has_found_the_best() by {
     groups.one_change_in_score(@group, before.corner, region.corner, slot)
     if @found.size > (old @found).size { next_best_keeps_order(old self, self) }
@@ -108,9 +108,7 @@ fn Search.take_best_branch(edit self) -> Branch {
     }
   }
 
-  prove if @open.size > 0 { @bounds_the_rest(@open.items()[0].score) } by {
-    first_branch_is_best(self)
-  }
+  prove if @open.size > 0 { @bounds_the_rest(@open.items()[0].score) }
 
   @open.pop(is_before) else panic("a search without a ceiling has no next step")
 }
@@ -196,7 +194,6 @@ fn replay(trail: Frozen<Trail>, size: Size) -> Region {
   var region = Region { corner: List.filled(size, Size(0)), is_pinned: List.filled(size, false) }
   var rest: read Trail = trail.value
   loop {
-    invariant region.corner.size == size and region.is_pinned.size == size
     invariant every slot in 0..size {
       region.corner[slot] + rank_in(rest, slot) == rank_in(trail, slot)
         and (region.is_pinned[slot] or is_pinned_in(rest, slot)) == is_pinned_in(trail, slot)

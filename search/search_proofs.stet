@@ -113,6 +113,7 @@ proof fn some_slot_has_to_advance(group: Group, region: Region, conflict: Size?,
     groups.only_scope_matters(group, group.links[link], ranks, region.corner)
   }
 
+  // A valid combination has to differ from the corner at a slot that the failed check reads.
   prove any slot in 0..ranks.size {
     could_help(group, conflict, slot) and ranks[slot] != region.corner[slot]
   }
@@ -123,27 +124,6 @@ proof fn some_slot_has_to_advance(group: Group, region: Region, conflict: Size?,
     }
   } by {
     groups.later_ranks_score_less(group, region.corner, ranks, slot)
-  }
-}
-
-proof fn first_branch_is_best(search: Search) {
-  require search.is_sound()
-
-  spec branches = search.open.items()
-  claim search.bounds_the_rest(if branches.size > 0 { some(branches[0].score) } else { none })
-
-  heap_root_is_minimum(branches, is_before)
-}
-
-// Whatever was untried in a region is in exactly one of its two parts.
-proof fn split_is_exact(region: Region, slot: Size, stayed: Region, moved: Region) {
-  require slot < region.corner.size == region.is_pinned.size, not region.is_pinned[slot]
-  require stayed.corner == region.corner,
-    stayed.is_pinned == region.is_pinned.with_item_at(slot, true)
-  require moved.is_pinned == region.is_pinned, moved.corner.size == region.corner.size
-  require every at, rank in moved.corner { rank == region.corner[at] + Int(at == slot) }
-  claim every ranks: List<Size> {
-    Int(region.has_untried(ranks)) == Int(stayed.has_untried(ranks)) + Int(moved.has(ranks))
   }
 }
 
@@ -159,10 +139,6 @@ proof fn next_best_keeps_order(before: Search, after: Search) {
   require before.bounds_the_rest(next.score)
 
   claim after.has_found_the_best()
-
-  prove every index in 0..known {
-    after.found[..index] == before.found[..index] and after.found[index] == before.found[index]
-  }
 }
 
 pub proof fn runner_up_differs(search: Search) {

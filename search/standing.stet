@@ -100,9 +100,6 @@ pub fn run(take groups: List<Group>, work_limit: Int) -> List<Search> {
   var searches = List<Search>(), turns = Heap<Turn>()
   for index, group in take groups {
     invariant searches.size == index and searches.sum(search => search.steps) == 0
-    invariant every at, search in searches {
-      search.is_sound() and identical(search.group, (old groups)[at])
-    }
 
     search = Search(group)
     turns.push(Turn { strength: strength(search), index }, is_weaker)
