@@ -14,3 +14,11 @@
 5. I'm told that there's no valid reading only when there is none. Running out of work is a different answer.
 6. The search never does more work than I allowed.
 7. When there's a runner-up, looking at the position that I'm pointed to rules out it or the best record.
+
+## Other rules that a user would notice
+- Every check digit scheme but `:icao` skips spaces and hyphens. Letters have to be capitals, and a code of fewer than two characters never passes.
+- `:icao` passes a code that's all `<`, as an unused field is. `:iban` doesn't know each country's length.
+- A date with a two-digit year can't be in a range or an order, since its century is unknown. The year 00 is a leap year.
+- A decimal may leave out the 0 before its point, and may not have a plus sign. A blank field isn't 0, so it fails any sum, range or order.
+- Two texts with the same value, such as " 5" and "05", are different records, and so are rivals.
+- Which of two tied records is called the best doesn't depend on the order in which alternatives were offered.
