@@ -71,6 +71,21 @@ test "a position where nothing fits the format has no valid reading" {
     == :no_valid_reading(Obstacle { fields: ["tax"], checks: ["format of tax"] })
 }
 
+test "an obstacle names every check that it takes to rule the page out, and no other" {
+  form = Form(["a", "b", "c", "d"].map(name => Field(name, :digits)), [
+    Check.in_order(["a", "b"]),
+    Check.in_order(["b", "c"]),
+    Check.in_order(["c", "d"]),
+  ])
+
+  // Each reading of b passes one of its two checks.
+  var scan = Scan()
+  for (name, text) in [("a", "6"), ("b", "3"), ("c", "5"), ("d", "9")] { scan.set_text(name, text) }
+  scan.offer("b", 0, '8', score: -1)
+  expect choose(form, scan, margin: 0).verdict
+    == :no_valid_reading(Obstacle { fields: ["a", "b", "c"], checks: ["a <= b", "b <= c"] })
+}
+
 test "a blank field is judged by its format, and a blank form is accepted" {
   var scan = Scan()
   expect choose(Form([]), scan, margin: 0).verdict is :accepted(_)
@@ -101,6 +116,31 @@ test "a doubt that the checks have settled isn't worth a look" {
   var scan = doubtful_bill()
   scan.offer("tax", 3, '9', score: 500)
   expect choose(bill(), scan, margin: 1000).inspect == Position { field: "net", index: 1 }
+}
+
+test "when the work runs out, a person is sent to the closest call" {
+  // A total of 15.60 leaves the page unsolved, and 20.60 leaves a best record without a runner-up.
+  var scan = misread_bill()
+  scan.set_text("total", each("15.60", "20.60"))
+  closest = each("net", "tax", "total")
+  for field in ["net", "tax", "total"] {
+    scan.offer(field, 0, '7', score: if field == closest { -99 } else { -100 })
+  }
+
+  report = choose(bill(), scan, margin: 1000, work_limit: 0)
+  expect report.verdict is :out_of_work(_)
+  expect report.inspect == Position { field: closest, index: 0 }
+}
+
+test "the closest call is looked for in the least settled fields" {
+  form = Form([Field("a", :digits), Field("b", :digits)], [Check.range("b", low: "5")])
+  var scan = Scan()
+  scan.set("a", [[Alternative('3', 0), Alternative('8', -1)]])
+  scan.set("b", [[Alternative('3', 0), Alternative('8', -500)]])
+  expect choose(form, scan, margin: 1000, work_limit: 0).inspect
+    == Position { field: "b", index: 0 }
+  expect choose(form, scan, margin: 1000, work_limit: 1).inspect
+    == Position { field: "a", index: 0 }
 }
 
 test "with no valid reading, a position is named only if nothing offered there fits" {

@@ -65,3 +65,53 @@ test "the search never gives a custom check a field that doesn't fit" {
   scan.set("a", [[Alternative('4', 0)], [Alternative('-', 0), Alternative('2', -1)]])
   expect choose(form, scan, margin: 0).verdict is :accepted(choice) and "{choice.best}" == "a=42"
 }
+
+// In order of code point, and of one to four bytes each.
+const alphabet = " -09AZaz~£éЖ中\u{fffd}😀"
+
+fn is_among(texts: [Text], wanted: Text) -> Bool { wanted.contains(texts[0]) }
+
+// One position, which offers the whole alphabet, each character a point behind the one before it.
+fn crowded_scan() -> Scan {
+  var offered = List<Alternative>(), scan = Scan()
+  for rank, char in alphabet.char_list() { offered.push(Alternative(char, -rank)) }
+  scan.set("a", [offered])
+  scan
+}
+
+test "any offered character can be the only valid one, however far down it is" {
+  for rank, char in alphabet.char_list() {
+    form = Form([Field("a", :anything)], [Check.custom("only", ["a"], is_among(_, "{char}"))])
+    expect choose(form, crowded_scan(), margin: 1000).verdict is :accepted(choice)
+      and "{choice.best}" == "a={char}"
+      and choice.best.score == -rank
+  }
+}
+
+test "any offered character can be the rival that stops a record from being accepted" {
+  for rank, char in alphabet.char_list() {
+    if rank == 0 { continue }
+    form = Form([Field("a", :anything)], [Check.custom("two", ["a"], is_among(_, " {char}"))])
+    expect choose(form, crowded_scan(), margin: rank).verdict is :too_close(choice)
+      and choice.runner_up?.fields.get("a") == "{char}"
+  }
+}
+
+test "every check in a long chain of fields is heeded" {
+  names = List.filled_by(40, row => "row {row}")
+  form = Form(
+    names.map(name => Field(name, :digits)),
+    List.filled_by(39, row => Check.in_order([names[row], names[row + 1]])),
+  )
+
+  for misread in 1..40 {
+    var scan = Scan()
+    for row, name in names {
+      scan.set_text(name, if row == misread { "3" } else { "8" })
+    }
+
+    scan.offer(names[misread], 0, '8', score: -1)
+    expect choose(form, scan, margin: 1000).verdict is :accepted(choice)
+      and choice.best.fields.all((_, text) => text == "8")
+  }
+}
