@@ -1,0 +1,74 @@
+// Compares each format and check digit scheme with its plain version, on texts that are a few slips
+// away from a right one.
+
+import random
+import readings { Check, Field, Form, Format, Scheme, Weighting }
+import ./plain_rules { fits, has_check_digit }
+
+// It has the neighbors of each run of digits or letters.
+const strays = "0123456789012399.,- +/:<@AXZ[`az\{é٣"
+
+// Changes, adds or drops up to two characters.
+fn with_slips(edit rng: random.Rng, text: Str) -> Text {
+  var chars = text.char_list()
+  for _ in 0..rng.below(3) {
+    at = rng.below(chars.size + 1)
+    if at < chars.size and rng.chance(0.8) { chars.remove(at) }
+    if rng.chance(0.8) {
+      chars.insert(at, strays.char_list()[rng.below(strays.char_count())])
+    }
+  }
+
+  Text.from_chars(chars)
+}
+
+const fitting: List<(Format, Text)> = [
+  (:anything, "é 1"),
+  (:digits, "09"),
+  (:letters, "Az"),
+  (:characters("é-Z"), "Zé"),
+  (:pattern("A9X?é"), "Z0A-é"),
+  (:one_of(["AZ", "ZA", "é", ""]), "AZ"),
+  (:decimal(0), "1,000,000"),
+  (:decimal(1), " -.5"),
+  (:decimal(2), "-123,456.70 "),
+  (:decimal_comma(3), "1.234,500"),
+  (:date("DD/MM/YYYY"), "29/02/2000"),
+  (:date("YYYY-MM-DD"), "2027-10-31"),
+  (:date("YYéMMDD"), "00é0229"),
+]
+
+test "a format fits just what its plain version does" (seed: u64) {
+  var rng = random.new(seed)
+  for (format, right) in fitting {
+    form = Form([Field("a", format)])
+    expect form.passes([right])
+    for _ in 0..20 {
+      text = with_slips(edit rng, right)
+      expect (text, form.passes([text])) == (text, fits(format, text))
+    }
+  }
+}
+
+const codes: List<(Scheme, Text)> = [
+  (:luhn, "7992 7398713"),
+  (:gs1, "0-36000291452"),
+  (:isbn10, "080442957X"),
+  (:iban, "NO93 8601 1117 947"),
+  (:iban, "GB82WEST12345698765432"),
+  (:icao, "ZE184226B<<<<<1"),
+  (:icao, "<<"),
+  (:weighted(Weighting { weights: [-1, 2, 5], modulus: 7 }), "1128"),
+]
+
+test "a scheme passes just what its plain version does" (seed: u64) {
+  var rng = random.new(seed)
+  for (scheme, right) in codes {
+    form = Form([Field("a", :anything)], [Check.check_digit(scheme, ["a"])])
+    expect form.passes([right])
+    for _ in 0..20 {
+      code = with_slips(edit rng, right)
+      expect (code, form.passes([code])) == (code, has_check_digit(scheme, code))
+    }
+  }
+}
