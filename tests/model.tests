@@ -1,104 +1,76 @@
 // Compares the package with a model that tries every combination of a small page. The model has its
-// own arithmetic for each check, and calls nothing of the package's.
+// own arithmetic for each format and check, and calls nothing of the package's.
 
 import random
-import readings { Alternative, Check, Choice, Field, Form, Position, Reading, Report, Scan, choose }
+import readings { Check, Choice, Form, Position, Reading, Report, Scan, choose }
+import ./plain_rules { Rule, fits, is_odd }
+import ./random_pages { Page, dense_page, large_page, varied_page }
 
-// A page has four fields of two digits each, so a record is a text of eight characters.
-const names: List<Text> = ["a", "b", "c", "d"]
+// A record is a text for each field, and each has its score.
+type Records = Map<List<Text>, Int>
 
-type Rule =
-  | luhn(Int, Int)
-  | range(Int, Int, Int)
-  | in_order(Int, Int)
-  | sum(Int, Int, Int)
-  | odd(Int)
-
-data Page { rules: List<Rule>, positions: List<List<Alternative>> }
-
-fn Rule.holds(self, values: [Int]) -> Bool {
-  doubled = [0, 2, 4, 6, 8, 1, 3, 5, 7, 9]
-  match self {
-    :luhn(x, y) => [values[x], values[y]].sum(pair => doubled[pair / 10] + pair % 10) % 10 == 0
-    :range(x, low, high) => low <= values[x] <= high
-    :in_order(x, y) => values[x] <= values[y]
-    :sum(x, y, total) => values[x] + values[y] == values[total]
-    :odd(x) => values[x] % 2 == 1
-  }
-}
-
-// Each valid record, with its score.
-fn valid_records(page: Page) -> Map<Text, Int> {
-  var records = Map.of_pairs([(Text(""), 0)])
-  for offered in page.positions {
-    var longer = Map<Text, Int>()
-    for text, score in records {
-      for option in offered {
-        edit best = longer.get_or_insert("{text}{option.char}", Int.min_value())
-        best = max(best, score + option.score)
+// Every record that can be spelled with what was offered.
+fn offered_records(page: Page) -> Records {
+  var records = Map.of_pairs([(List.filled(page.fields.size, Text("")), 0)])
+  for field, positions in page.offered {
+    for offered in positions {
+      var longer = Records()
+      for texts, score in records {
+        for option in offered {
+          var next = copy texts
+          next[field].push_char(option.char)
+          edit best = longer.get_or_insert(next, Int.min_value())
+          best = max(best, score + option.score)
+        }
       }
+
+      records = longer
     }
-
-    records = longer
   }
-
-  records.retain((text, _) => {
-    values = text.bytes.chunks(2).filter_map(pair => pair.to_int())
-    values.size == 4 and page.rules.all(rule => rule.holds(values))
-  })
 
   records
 }
 
-fn is_odd(texts: [Text]) -> Bool { "13579".has(texts[0][1]) }
+fn is_valid(page: Page, texts: [Text]) -> Bool {
+  for index, field in page.fields {
+    if not fits(field.format, texts[index]) { return false }
+  }
 
-fn Rule.check(self) -> Check {
-  match self {
-    :luhn(x, y) => Check.check_digit(:luhn, [names[x], names[y]])
-    :range(x, low, high) => Check.range(names[x], "{low}", "{high}")
-    :in_order(x, y) => Check.in_order([names[x], names[y]])
-    :sum(x, y, total) => Check.sum([names[x], names[y]], names[total])
-    :odd(x) => Check.custom("odd", [names[x]], is_odd)
+  page.rules.all(rule => rule.holds(page.fields, texts))
+}
+
+fn names_of(page: Page, fields: [Int]) -> List<Text> { fields.map(at => page.fields[at].name) }
+
+fn check_of(page: Page, rule: Rule) -> Check {
+  match rule {
+    :check_digit(scheme, fields) => Check.check_digit(scheme, names_of(page, fields))
+    :range(field, low, high) => Check.range(page.fields[field].name, low, high)
+    :in_order(fields) => Check.in_order(names_of(page, fields))
+    :sum(parts, total, minus) =>
+      Check.sum(names_of(page, parts), page.fields[total].name, names_of(page, minus))
+    :odd(fields) => Check.custom("odd {fields}", names_of(page, fields), is_odd)
   }
 }
 
-fn report_on(page: Page, margin: Int, work_limit: Int) -> Report {
-  form = Form(names.map(name => Field(name, :digits)), page.rules.map(rule => rule.check()))
+fn form_of(page: Page) -> Form {
+  Form(page.fields, page.rules.map(rule => check_of(page, rule)))
+}
+
+fn scan_of(page: Page) -> Scan {
   var scan = Scan()
-  for index, name in names { scan.set(name, page.positions[2 * index..2 * index + 2]) }
-  choose(form, scan, margin, work_limit)
+  for index, field in page.fields { scan.set(field.name, page.offered[index]) }
+  scan
 }
 
-// With few characters and few scores, there are many valid sums, ties and repeated alternatives.
-fn random_page(edit rng: random.Rng) -> Page {
-  var page = Page { rules: [], positions: [] }
-  for _ in 0..rng.below(5) {
-    (x, y, z, low) = (rng.below(4), rng.below(4), rng.below(4), rng.below(25))
-    kinds: List<Rule> = [
-      :luhn(x, y),
-      :range(x, low, low + 20),
-      :in_order(x, y),
-      :sum(x, y, z),
-      :odd(x),
-    ]
-    page.rules.push(kinds[rng.below(kinds.size)])
-  }
-
-  spread = [4, 40, 1 << 32][rng.below(3)]
-  for _ in 0..8 {
-    page.positions.push(List.filled_by(1 + rng.below(3), _ => {
-      Alternative(Char("0000111122223334S"[rng.below(17)]), rng.below(spread) - spread / 2)
-    }))
-  }
-
-  page
+fn char_at(reading: Reading, position: Position) -> Char {
+  (reading.fields.get(position.field) else panic("no such field")).char_list()[position.index]
 }
 
-fn joined(reading: Reading) -> Text { reading.fields.values().join("") }
-
-fn expect_right_choice(choice: Choice, inspect: Position?, valid: Map<Text, Int>) {
+fn expect_right_choice(choice: Choice, inspect: Position?, page: Page, valid: Records) {
   scores = valid.values().sorted().reversed()
-  expect valid.get(joined(choice.best)) == choice.best.score and choice.best.score == scores[0]
+  expect choice.best.fields.keys() == page.fields.map(field => field.name)
+  expect valid.get(choice.best.fields.values()) == choice.best.score
+  expect choice.best.score == scores[0]
   expect (choice.runner_up is not none) == (choice.lead is :exactly(_))
   expect (inspect is none) == (choice.lead is :unrivaled)
   match choice.lead {
@@ -109,18 +81,17 @@ fn expect_right_choice(choice: Choice, inspect: Position?, valid: Map<Text, Int>
   }
 
   if choice.runner_up is some(rival) and inspect is some(position) {
-    expect valid.get(joined(rival)) == rival.score and rival.score == scores[1]
-    at = 2 * (names.find(position.field) else panic("no such field")) + position.index
-    expect joined(choice.best)[at] != joined(rival)[at]
+    expect valid.get(rival.fields.values()) == rival.score and rival.score == scores[1]
+    expect char_at(choice.best, position) != char_at(rival, position)
   }
 }
 
 // Returns the kind of verdict.
-fn expect_right_report(report: Report, margin: Int, valid: Map<Text, Int>) -> Str {
+fn expect_right_report(report: Report, margin: Int, page: Page, valid: Records) -> Str {
   top = valid.values().max()
   contenders = valid.count((_, score) => top is some(best) and best - score <= margin)
   if report.verdict is :accepted(choice) | :too_close(choice) | :out_of_work(some(choice)) {
-    expect_right_choice(choice, report.inspect, valid)
+    expect_right_choice(choice, report.inspect, page, valid)
   }
 
   match report.verdict {
@@ -143,33 +114,54 @@ fn expect_right_report(report: Report, margin: Int, valid: Map<Text, Int>) -> St
   }
 }
 
-// Returns the kinds of verdict that the page got, at limits from nothing to enough for every
-// combination.
-fn expect_agreement(seed: u64) -> List<Text> {
-  var rng = random.new(seed)
-  page = random_page(edit rng)
-  margin = rng.below(6)
-  valid = valid_records(page)
+// No page has this many combinations.
+const enough_work = 6561
 
-  [0, 1, 2, 5, 20, 3.pow(8)].map(work_limit => {
-    report = report_on(page, margin, work_limit)
-    kind = expect_right_report(report, margin, valid)
+// Returns the kinds of verdict that the page got, at limits from nothing to enough.
+fn expect_agreement(page: Page, margin: Int) -> List<Text> {
+  (form, scan) = (form_of(page), scan_of(page))
+  var valid = offered_records(page)
+  valid.retain((texts, _) => is_valid(page, texts))
+
+  [0, 1, 2, 5, 20, enough_work].map(work_limit => {
+    report = choose(form, scan, margin, work_limit)
+    kind = expect_right_report(report, margin, page, valid)
     expect report.work <= work_limit
     if kind is "out of work" | "accepted early" {
-      expect report.work == work_limit and work_limit < 3.pow(8)
+      expect report.work == work_limit and work_limit < enough_work
     }
 
     Text(kind)
   })
 }
 
-test "any page gets the model's answer" (seed: u64) { _ = expect_agreement(seed) }
+type Style = dense | varied | large
 
-test "the pages reach every kind of verdict" {
+fn random_page(edit rng: random.Rng, style: Style) -> Page {
+  match style {
+    :dense => dense_page(edit rng)
+    :varied => varied_page(edit rng)
+    :large => large_page(edit rng)
+  }
+}
+
+fn try_page(style: Style, seed: u64) -> List<Text> {
+  var rng = random.new(seed)
+  page = random_page(edit rng, style)
+  expect_agreement(page, margin: rng.below(6))
+}
+
+test "any page gets the model's answer" (seed: u64) {
+  for style in Style.all { _ = try_page(style, seed) }
+}
+
+test "the pages of each style reach every kind of verdict" {
+  (style, pages, least) =
+    each((Style.dense, 300, 50), (Style.varied, 300, 30), (Style.large, 100, 10))
   var counts = Map<Text, Int>()
-  for seed in 0..300 {
-    for kind in expect_agreement(u64(seed)) { counts.increment(kind) }
+  for seed in 0..pages {
+    for kind in try_page(style, u64(seed)) { counts.increment(kind) }
   }
 
-  expect counts.size == 5 and counts.all((_, count) => count >= 50)
+  expect counts.size == 5 and counts.all((_, count) => count >= least)
 }

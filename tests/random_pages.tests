@@ -1,0 +1,183 @@
+// Pages that are small enough for the model to try every combination.
+
+import random
+import readings { Alternative, Field, Format, Scheme, Weighting }
+import ./plain_rules { Rule, value }
+
+pub data Page {
+  fields: List<Field> = [],
+  rules: List<Rule> = [],
+  // For each field, the alternatives at each of its positions.
+  offered: List<List<List<Alternative>>> = [],
+}
+
+// Four fields of two digits. With few characters and few scores, there are many valid sums, ties
+// and repeated alternatives.
+pub fn dense_page(edit rng: random.Rng) -> Page {
+  var page = Page { fields: ["a", "b", "c", "d"].map(name => Field(name, :digits)) }
+  for _ in 0..rng.below(5) {
+    (x, y, z, low) = (rng.below(4), rng.below(4), rng.below(4), rng.below(25))
+    kinds: List<Rule> = [
+      :check_digit(:luhn, [x, y]),
+      :range(x, "{low}", "{low + 20}"),
+      :in_order([x, y]),
+      :sum([x, y], z, []),
+      :odd([x]),
+    ]
+    page.rules.push(kinds[rng.below(kinds.size)])
+  }
+
+  spread = [4, 40, 1 << 32][rng.below(3)]
+  page.offered = List.filled_by(4, _ => List.filled_by(2, _ => {
+    List.filled_by(1 + rng.below(3), _ => {
+      Alternative(Char("0000111122223334S"[rng.below(17)]), rng.below(spread) - spread / 2)
+    })
+  }))
+
+  page
+}
+
+// A few fields of any format, with checks of any kind.
+pub fn varied_page(edit rng: random.Rng) -> Page {
+  var original = Original {}
+  for _ in 0..rng.between(1, 5) { original.add_sample(edit rng) }
+  for _ in 0..rng.below(6) { original.add_rule(edit rng) }
+  original.scanned(edit rng)
+}
+
+// So many checks that most of the fields are in one group.
+pub fn large_page(edit rng: random.Rng) -> Page {
+  var original = Original {}
+  for _ in 0..rng.between(8, 16) { original.add_sample(edit rng) }
+  for _ in 0..rng.between(15, 40) { original.add_rule(edit rng) }
+  original.scanned(edit rng)
+}
+
+// A page before it's scanned. Nearly all of its rules hold, or most pages would have no reading.
+data Original { fields: List<Field> = [], rules: List<Rule> = [], texts: List<Text> = [] }
+
+const samples: List<(Format, List<Text>)> = [
+  (:anything, ["", "z~", "é中😀", "7<"]),
+  (:digits, ["", "0", "7", "18", "120"]),
+  (:letters, ["", "z", "Ab"]),
+  (:characters("z£3"), ["", "£3z"]),
+  (:pattern("A-9X?"), ["B-8Zé", "Z-30z"]),
+  (:one_of(["EUR", "USD", "EUS", "£", "z", ""]), ["EUR", "USD", "£", ""]),
+  (:decimal(0), ["3", " 8", "-13", "1,200"]),
+  (:decimal(2), ["3.80", "-.50", "0.00 "]),
+  (:decimal_comma(1), ["1.234,5", "-8,0"]),
+  (:date("DD/MM/YYYY"), ["29/02/2028", "31/01/2027"]),
+  (:date("YYYYMMDD"), ["20270131", "99991230"]),
+  (:date("YYMMDD"), ["000229"]),
+]
+
+const schemes: List<Scheme> = [
+  :luhn,
+  :gs1,
+  :icao,
+  :weighted(Weighting { weights: [1, 2], modulus: 3 }),
+]
+
+fn pick<T: Copy>(edit rng: random.Rng, items: [T]) -> T { items[rng.below(items.size)] }
+
+// Returns the new field's index.
+fn Original.add_field(edit self, format: Format, text: Str) -> Int {
+  @fields.push(Field("f{@fields.size}", format))
+  @texts.push(text)
+  @fields.size - 1
+}
+
+fn Original.add_sample(edit self, edit rng: random.Rng) {
+  (format, texts) = pick(edit rng, samples)
+  _ = @add_field(format, pick(edit rng, texts))
+}
+
+// Up to three fields, which may repeat.
+fn Original.some_fields(self, edit rng: random.Rng, is_wanted: fn(Format) -> Bool) -> List<Int> {
+  wanted = List.filled_by(@fields.size, at => Int(at)).filter(at => is_wanted(@fields[at].format))
+  if wanted.is_empty() {
+    []
+  } else {
+    List.filled_by(rng.between(1, 3), _ => pick(edit rng, wanted))
+  }
+}
+
+fn Original.value(self, field: Int) -> Int? { value(@fields[field].format, @texts[field]) }
+
+fn Original.add_rule(edit self, edit rng: random.Rng) {
+  any = @some_fields(edit rng, _ => true)
+  numbers = @some_fields(edit rng, is_number)
+  comparable = if rng.chance(0.6) { numbers } else { @some_fields(edit rng, is_full_date) }
+  rule: Rule = match rng.below(5) {
+    0 => @with_check_digit(pick(edit rng, schemes), any)
+    1 if comparable is [field, ..] and @value(field) is not none => {
+      end = some(@texts[field])
+      pick(edit rng, [
+        Rule.range(field, end, none),
+        :range(field, none, end),
+        :range(field, end, end),
+      ])
+    }
+    2 if not comparable.is_empty() => :in_order(comparable.sorted_by(field => @value(field) else 0))
+    3 if not numbers.is_empty() => {
+      parts = rng.between(0, numbers.size)
+      @with_total(numbers[..parts], minus: numbers[parts..])
+    }
+    else => :odd(any)
+  }
+
+  if rule.holds(@fields, @texts) or rng.below(40) == 0 { @rules.push(rule) }
+}
+
+fn is_number(format: Format) -> Bool { format is :digits | :decimal(_) | :decimal_comma(_) }
+
+fn is_full_date(format: Format) -> Bool { format is :date(layout) and layout.contains("YYYY") }
+
+// Adds a field for the check digit, if there's one that passes.
+fn Original.with_check_digit(edit self, scheme: Scheme, fields: [Int]) -> Rule {
+  code = fields.map(field => @texts[field]).join("")
+  for digit in 0..10 {
+    if plain_rules.has_check_digit(scheme, "{code}{digit}") {
+      return :check_digit(scheme, fields + [@add_field(:digits, "{digit}")])
+    }
+  }
+
+  :check_digit(scheme, fields)
+}
+
+// Adds a field for the total.
+fn Original.with_total(edit self, parts: [Int], minus: [Int]) -> Rule {
+  cents = (parts.sum(field => @value(field) else 0) - minus.sum(field => @value(field) else 0)) / 10
+  text = "{if cents < 0 { "-" } else { "" }}{cents.abs() / 100}.{(cents.abs() % 100).zero_pad(2)}"
+  :sum(parts, @add_field(:decimal(2), text), minus)
+}
+
+const misreadings = "01234567890123456789 .,-/<ABERSUZaz~£é中😀"
+const most_combinations = 150
+
+// The scanner offers the right character nearly everywhere, but may rank it below many others.
+fn Original.scanned(self, edit rng: random.Rng) -> Page {
+  spread = [4, 40, 1 << 32][rng.below(3)]
+  var offered = @texts.map(text => text.chars.map(char => {
+    List.filled(1, Alternative(char, rng.below(spread) - spread / 2))
+  }))
+
+  var combinations = 1
+  for _ in 0..8 {
+    edit positions = offered[rng.below(offered.size)]
+    extra = pick(edit rng, [1, 1, 2, 3, 12])
+    if positions.is_empty() or combinations * (1 + extra) > most_combinations { continue }
+    combinations *= 1 + extra
+
+    edit alternatives = positions[rng.below(positions.size)]
+    for _ in 0..extra {
+      char = pick(edit rng, misreadings.char_list())
+      alternatives.push(Alternative(char, rng.below(spread) - spread / 2))
+    }
+
+    if rng.below(15) == 0 { alternatives.remove(0) }
+    if rng.below(100) == 0 { alternatives.clear() }
+  }
+
+  Page { fields: @fields, rules: @rules, offered }
+}
