@@ -2,8 +2,8 @@
 // own arithmetic for each format and check, and calls nothing of the package's.
 
 import random
-import readings { Check, Choice, Form, Position, Reading, Report, Scan, choose }
-import ./plain_rules { Rule, fits, is_odd }
+import readings { Check, Choice, Form, Obstacle, Position, Reading, Report, Scan, choose }
+import ./plain_rules { Rule, fits, is_odd, suits }
 import ./random_pages { Page, dense_page, large_page, varied_page }
 
 // A record is a text for each field, and each has its score.
@@ -86,6 +86,105 @@ fn expect_right_choice(choice: Choice, inspect: Position?, page: Page, valid: Re
   }
 }
 
+// The obstacle has to rule out every record by itself, whatever the other fields and checks are.
+fn expect_right_obstacle(obstacle: Obstacle, page: Page, records: Records) {
+  rules = page.rules.filter(rule => obstacle.checks.has(check_of(page, rule).name))
+  formats = page.indexes().filter(at => obstacle.checks.has("format of {page.fields[at].name}"))
+  known = rules.map(rule => check_of(page, rule).name)
+    + names_of(page, formats).map(name => "format of {name}")
+  expect Set.of(obstacle.checks) == Set.of(known)
+
+  fields = Set.of(rules.flat_map(rule => rule.fields()) + formats).keys()
+  expect obstacle.fields.sorted() == names_of(page, fields).sorted()
+  for texts, _ in records {
+    expect not fields.all(at => fits(page.fields[at].format, texts[at]))
+      or not rules.all(rule => rule.holds(page.fields, texts))
+  }
+}
+
+// The best score of each character that suits a position.
+fn scores_at(page: Page, field: Int, index: Int) -> Map<Char, Int> {
+  var scores = Map<Char, Int>()
+  for option in page.offered[field][index].sorted_by(each => each.score) {
+    if suits(page.fields[field].format, option.char, index, page.offered[field].size) {
+      scores[option.char] = option.score
+    }
+  }
+
+  scores
+}
+
+// The fields that a chain of checks connects to this one.
+fn connected_to(page: Page, field: Int) -> List<Int> {
+  var fields = Set.of([field])
+  for _ in page.rules {
+    for rule in page.rules {
+      if rule.fields().any(at => fields.has(at)) { fields.extend(rule.fields()) }
+    }
+  }
+
+  fields.keys()
+}
+
+// Among these fields, the position has to be one with the least measure.
+fn expect_least(position: Position, page: Page, fields: [Int], measure: fn(Int, Int) -> Int?) {
+  var measures = Map<Position, Int>()
+  for field in fields {
+    for index in 0..page.offered[field].size {
+      if measure(field, index) is some(amount) {
+        measures[Position { field: page.fields[field].name, index }] = amount
+      }
+    }
+  }
+
+  expect measures.has(position) and measures.get(position) == measures.values().min()
+}
+
+fn chars_of(reading: Reading) -> List<List<Char>> {
+  reading.fields.map((_, text) => text.char_list())
+}
+
+fn expect_right_position(report: Report, page: Page) {
+  is_hopeless = page.indexes().any(field => {
+    List.filled_by(page.offered[field].size, at => scores_at(page, field, at).size).has(0)
+  })
+
+  if report.verdict is :no_valid_reading(_) { expect (report.inspect is not none) == is_hopeless }
+
+  position = report.inspect else return
+  own = page.fields.find_where(field => field.name == position.field) else panic("no such field")
+  choice = match report.verdict {
+    :no_valid_reading(_) => {
+      expect scores_at(page, own, position.index).is_empty()
+      return
+    }
+    :accepted(made) | :too_close(made) => some(made)
+    :out_of_work(made) => made
+  }
+
+  best = choice.map(made => chars_of(made.best))
+  if best is some(chosen) and choice?.runner_up.map(chars_of) is some(rival) {
+    // Of the places where they differ, it's the one where the scanner backs the best least.
+    expect_least(position, page, page.indexes(), (field, index) => {
+      (ours, theirs) = (chosen[field][index], rival[field][index])
+      scores = scores_at(page, field, index)
+      if ours == theirs { none } else { scores[ours] - scores[theirs] }
+    })
+  } else {
+    // It's the closest call in its group. Without a best record, that's of the first choices.
+    expect_least(position, page, connected_to(page, own), (field, index) => {
+      var scores = scores_at(page, field, index)
+      char = if best is some(chosen) {
+        chosen[field][index]
+      } else {
+        (try scores.entry_list().max_by(entry => entry.value)).key
+      }
+
+      (try scores.swap_remove(char)) - try scores.values().max()
+    })
+  }
+}
+
 // Returns the kind of verdict.
 fn expect_right_report(report: Report, margin: Int, page: Page, valid: Records) -> Str {
   top = valid.values().max()
@@ -120,12 +219,18 @@ const enough_work = 6561
 // Returns the kinds of verdict that the page got, at limits from nothing to enough.
 fn expect_agreement(page: Page, margin: Int) -> List<Text> {
   (form, scan) = (form_of(page), scan_of(page))
-  var valid = offered_records(page)
+  records = offered_records(page)
+  var valid = copy records
   valid.retain((texts, _) => is_valid(page, texts))
 
   [0, 1, 2, 5, 20, enough_work].map(work_limit => {
     report = choose(form, scan, margin, work_limit)
     kind = expect_right_report(report, margin, page, valid)
+    expect_right_position(report, page)
+    if report.verdict is :no_valid_reading(obstacle) {
+      expect_right_obstacle(obstacle, page, records)
+    }
+
     expect report.work <= work_limit
     if kind is "out of work" | "accepted early" {
       expect report.work == work_limit and work_limit < enough_work
@@ -153,6 +258,22 @@ fn try_page(style: Style, seed: u64) -> List<Text> {
 
 test "any page gets the model's answer" (seed: u64) {
   for style in Style.all { _ = try_page(style, seed) }
+}
+
+test "a report doesn't depend on the order in which things were offered" (style: Style, seed: u64) {
+  var rng = random.new(seed)
+  page = random_page(edit rng, style)
+  var shuffled = Scan()
+  for index, field in reverse page.fields {
+    var positions = copy page.offered[index]
+    for edit offered in positions { rng.shuffle(edit offered) }
+    shuffled.set(field.name, positions)
+  }
+
+  for work_limit in [2, enough_work] {
+    expect choose(form_of(page), shuffled, margin: 3, work_limit)
+      == choose(form_of(page), scan_of(page), margin: 3, work_limit)
+  }
 }
 
 test "the pages of each style reach every kind of verdict" {

@@ -11,6 +11,8 @@ pub data Page {
   offered: List<List<List<Alternative>>> = [],
 }
 
+pub fn Page.indexes(self) -> List<Int> { List.filled_by(@fields.size, at => Int(at)) }
+
 // Four fields of two digits. With few characters and few scores, there are many valid sums, ties
 // and repeated alternatives.
 pub fn dense_page(edit rng: random.Rng) -> Page {
