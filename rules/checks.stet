@@ -50,8 +50,12 @@ pub fn format_check(field: Str) -> Check {
   Check { name: "format of {field}", fields: [field], rule: :format }
 }
 
+pub spec fn Check.is_format(self) -> Bool { @rule is :format }
+
 // There's a format and a text for each of the check's fields.
 internal fn Check.passes(self, formats: [Format], texts: [Text]) -> Bool {
+  claim if @is_format() { result == formats[0].accepts(texts[0]) }
+
   match @rule {
     :format => formats[0].fits(texts[0])
     :check_digit(scheme) => scheme.passes(texts.join(""))

@@ -23,6 +23,8 @@ pub type Format =
   | date(Text)
 
 pub fn Format.fits(self, text: Str) -> Bool {
+  claim if result { @admits_all_of(text) }
+
   chars = text.char_list()
   for index, char in chars {
     if not @allows(char, index, chars.size) { return false }
@@ -135,4 +137,27 @@ fn parse_date(text: Str, layout: Str) -> time.Date? {
 fn date_part(text: Str, layout: Str, run: Str) -> Int? {
   start = try layout.find_bytes(run)
   (try text.slice(start, start + run.size)).to_int()
+}
+
+// Claims are written in these terms, which are false where the code wouldn't return.
+
+pub spec fn Format.accepts(self, text: Str) -> Bool {
+  opaque
+
+  claim if result { @admits_all_of(text) }
+
+  @fits(text) returns _ and @fits(text)
+}
+
+pub spec fn Format.admits(self, char: Char, index: Int, width: Int) -> Bool {
+  opaque
+  0 <= index < width <= 1 << 48
+    and @allows(char, index, width) returns _
+    and @allows(char, index, width)
+}
+
+// The search would leave out none of the text's characters.
+pub spec fn Format.admits_all_of(self, text: Str) -> Bool {
+  chars = text.chars.remaining()
+  every index, char in chars { @admits(char, index, chars.size) }
 }

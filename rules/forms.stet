@@ -10,6 +10,13 @@ pub fn Field.new(name: Str, take format: Format) -> Field { Field { name, format
 // The constraints begin with one for each field's format, so a caller who stops at the first that
 // fails never gives a check a field that doesn't fit.
 pub type Form { pub readonly fields: List<Field>, constraints: List<Constraint> }
+  claim every j in 0..@fields.size {
+    every i in 0..j { @fields[i].name != @fields[j].name }
+  }
+  claim every constraint in @constraints { constraint.is_looked_up_in(@fields) }
+  claim @fields.size <= @constraints.size and every index in 0..@fields.size {
+    @constraints[index].check.is_format() and @constraints[index].fields == [index]
+  }
 
 // A check whose fields have been looked up. They're indexes into the form's fields.
 pub type Constraint {
@@ -39,15 +46,32 @@ FormError is Shown {
 // A mistake in a form is refused here, since it would otherwise look like a page that can't be
 // read.
 pub fn Form.new(take fields: List<Field>, take checks: List<Check> = []) -> Form fails FormError {
+  // No field or check is lost.
+  claim if succeeds {
+    identical(result.fields, old fields)
+      and result.constraints.size == (old fields).size + (old checks).size
+      and every index, check in old checks {
+        identical(result.constraints[(old fields).size + index].check, check)
+      }
+  }
+
   var indexes = Map<Text, Size>()
   for index, field in fields {
+    invariant every name, at in indexes { at < index and fields[at].name == name }
+    invariant every at in 0..index { indexes.get(fields[at].name) == at }
+
     if indexes.has(field.name) { fail :duplicate_field(field.name) }
     if not field.format.is_well_formed() { fail :bad_date_layout(field.name) }
     indexes[field.name] = index
   }
 
   var constraints = List<Constraint>()
-  for check in fields.map(field => format_check(field.name)) + checks {
+  all = fields.map(field => format_check(field.name)) + checks
+  for done, check in all {
+    invariant constraints.size == done and every at, constraint in constraints {
+      identical(constraint.check, all[at]) and constraint.is_looked_up_in(fields)
+    }
+
     used = check.fields.map(name => indexes.get(name) else fail FormError.unknown_field(name))
     formats = used.map(index => fields[index].format)
     if check.mistake(formats) is some(mistake) { fail :bad_check(check.name, mistake) }
@@ -66,8 +90,62 @@ pub fn Constraint.passes(self, texts: [Text]) -> Bool { @check.passes(@formats, 
 // Whether a record, with a text for each field in the form's order, fits every format and passes
 // every check.
 pub fn Form.passes(self, texts: [Text]) -> Bool {
-  texts.size == @fields.size
-    and @constraints.all(
-      constraint => constraint.passes(constraint.fields.map(field => texts[field]))
-    )
+  claim result == @accepts(texts)
+
+  texts.size == @fields.size and @constraints.all(constraint => constraint.passes_in(texts))
+}
+
+fn Constraint.passes_in(self, texts: [Text]) -> Bool {
+  claim result == @holds_of(texts)
+
+  own = @fields.map(field => texts[field])
+  proof verdict_of(self, texts, own)
+  @passes(own)
+}
+
+// Claims are written in these terms, which are false where a custom check would panic.
+
+pub spec fn Form.accepts(self, texts: [Text]) -> Bool {
+  texts.size == @fields.size and every constraint in @constraints { constraint.holds_of(texts) }
+}
+
+// Takes a whole record.
+pub spec fn Constraint.holds_of(self, texts: [Text]) -> Bool {
+  any own: List<Text> { @reads(texts, own) and @accepts(own) }
+}
+
+// Whether `own` has the texts of the constraint's fields.
+pub spec fn Constraint.reads(self, texts: [Text], own: [Text]) -> Bool {
+  own.size == @fields.size
+    and every at, field in @fields { field < texts.size and own[at] == texts[field] }
+}
+
+pub spec fn Constraint.accepts(self, texts: [Text]) -> Bool {
+  opaque
+  @passes(texts) returns _ and @passes(texts)
+}
+
+// It reads the fields that its check names, in that order, and in their own formats.
+pub spec fn Constraint.is_looked_up_in(self, fields: [Field]) -> Bool {
+  @fields.size == @check.fields.size == @formats.size and every at, index in @fields {
+    index < fields.size
+      and fields[index].name == @check.fields[at]
+      and fields[index].format == @formats[at]
+  }
+}
+
+pub proof fn verdict_of(constraint: Constraint, texts: [Text], own: [Text]) {
+  require constraint.reads(texts, own)
+  claim constraint.holds_of(texts) == constraint.accepts(own)
+
+  prove every other: List<Text> {
+    if constraint.reads(texts, other) { other == own }
+  }
+}
+
+pub proof fn accepted_fields_fit(form: Form, texts: [Text], index: Size) {
+  require form.accepts(texts), index < texts.size
+  claim form.fields[index].format.accepts(texts[index])
+
+  prove form.constraints[index].holds_of(texts)
 }
