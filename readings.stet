@@ -5,6 +5,7 @@
 
 pub module
 
+import ./pages { Page, page_of }
 import ./records
 import ./rules/check_digits
 import ./rules/checks
@@ -102,24 +103,7 @@ pub fn choose(
   }
 }
 
-// The scan's fields, in the form's order.
-fn page_of(form: Form, scan: Scan) -> List<List<List<Alternative>>> {
-  names = Set.of(form.fields.map(field => field.name))
-  for name, _ in scan.fields {
-    if not names.has(name) { fail ScanError.unknown_field(name) }
-  }
-
-  form.fields.map(
-    field => scan.fields.get(field.name) else fail ScanError.missing_field(field.name)
-  )
-}
-
-fn judge(
-  form: Form,
-  page: [List<List<Alternative>>],
-  searches: [Search],
-  margin: Margin,
-) -> Verdict {
+fn judge(form: Form, page: Page, searches: [Search], margin: Margin) -> Verdict {
   proved require every search in searches { search.is_sound() }
   claim if result is :accepted(choice) | :too_close(choice) | :out_of_work(some(choice)) {
     leads_by(searches, choice.lead) and choice.is_consistent()
