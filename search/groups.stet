@@ -5,6 +5,7 @@
 // options.
 
 import graph
+import ../pages { chars_of, code_points_of, same_chars_same_text }
 import ../rules/forms { Constraint, Field, Form, constraints_of }
 import ../scans { Alternative, Position }
 
@@ -15,10 +16,17 @@ pub data Slot { position: Position, options: List<Alternative> }
   }
 
 // The slots that one field takes up.
-pub data Span { start: Size, end: Size }
+pub data Span { start: Size, end: Size } where start <= end
 
-// A constraint, with the slots that it reads and how many of them each of its fields takes.
-pub data Link { constraint: Constraint, scope: List<Size>, widths: List<Size> }
+// A constraint, with the span of each of its fields. The scope lists the slots in those spans.
+pub type Link {
+  pub readonly constraint: Constraint,
+  pub readonly spans: List<Span>,
+  pub readonly scope: List<Size>,
+}
+  claim every span in @spans {
+    every slot in span.start..span.end { @scope.has(slot) }
+  }
 
 // The spans are keyed by a field's index in the form.
 pub data Group { slots: List<Slot> = [], spans: Map<Size, Span> = Map(), links: List<Link> = [] }
@@ -87,14 +95,14 @@ fn ranked(take alternatives: List<Alternative>) -> List<Alternative> {
 }
 
 fn link_of(constraint: Constraint, spans: Map<Size, Span>) -> Link {
-  var link = Link { constraint, scope: [], widths: [] }
+  var own = List<Span>(), scope = List<Size>()
   for field in constraint.fields {
     span = spans.get(field) else panic("a check's fields are in one group")
-    for slot in span.start..span.end { link.scope.push(slot) }
-    link.widths.push(span.end - span.start)
+    own.push(span)
+    for slot in span.start..span.end { scope.push(slot) }
   }
 
-  link
+  Link { constraint, spans: own, scope }
 }
 
 pub fn Group.all_slots(self) -> List<Size> {
@@ -117,8 +125,20 @@ pub fn Group.char(self, slot: Size, ranks: [Size]) -> Char {
 }
 
 pub fn Group.text(self, span: Span, ranks: [Size]) -> Text {
+  claim chars_of(result) == @spelling(span, ranks)
+
   var text = ""
-  for slot in span.start..span.end { text.push_char(@char(slot, ranks)) }
+  for slot in span.start..span.end {
+    invariant chars_of(text) == range_list(span.start, slot).map(at => @option_at(at, ranks).char)
+
+    spec before = text
+    text.push_char(@char(slot, ranks))
+    proof {
+      code_points_of(before)
+      code_points_of(text)
+    }
+  }
+
   text
 }
 
@@ -131,27 +151,18 @@ pub fn Group.conflict(self, ranks: [Size]) -> Size? {
   }
 
   for index, link in @links {
-    if not link.passes(@chars_read_by(link, ranks)) { return index }
+    if not @passes(link, ranks) { return index }
   }
 
   none
 }
 
-fn Group.chars_read_by(self, link: Link, ranks: [Size]) -> List<Char> {
-  claim result == @spelling(link, ranks)
+fn Group.passes(self, link: Link, ranks: [Size]) -> Bool {
+  claim result == @satisfies(link, ranks)
 
-  link.scope.map(slot => @char(slot, ranks))
-}
-
-// Takes a character for each slot in the scope.
-pub fn Link.passes(self, chars: [Char]) -> Bool {
-  var texts = List<Text>(), start = 0
-  for width in @widths {
-    texts.push(Text.from_chars(chars[start..start + width]))
-    start += width
-  }
-
-  @constraint.passes(texts)
+  texts = link.spans.map(span => @text(span, ranks))
+  proof verdict_on_spelling(self, link, ranks, texts)
+  link.constraint.passes(texts)
 }
 
 // Claims about a search are written in these terms.
@@ -167,16 +178,20 @@ pub spec fn Group.is_valid(self, ranks: [Size]) -> Bool {
 }
 
 pub spec fn Group.satisfies(self, link: Link, ranks: [Size]) -> Bool {
-  link.accepts(@spelling(link, ranks))
-}
-
-pub spec fn Link.accepts(self, chars: [Char]) -> Bool {
   opaque
-  chars.size <= 1 << 48 and @passes(chars) returns _ and @passes(chars)
+  any texts: List<Text> {
+    @spells(link, ranks, texts) and link.constraint.accepts(texts)
+  }
 }
 
-pub spec fn Group.spelling(self, link: Link, ranks: [Size]) -> [Char] {
-  link.scope.map(slot => @option_at(slot, ranks).char)
+// Whether these are the texts that the combination gives to the link's fields.
+spec fn Group.spells(self, link: Link, ranks: [Size], texts: [Text]) -> Bool {
+  texts.size == link.spans.size
+    and every at, span in link.spans { chars_of(texts[at]) == @spelling(span, ranks) }
+}
+
+pub spec fn Group.spelling(self, span: Span, ranks: [Size]) -> [Char] {
+  range_list(span.start, span.end).map(slot => @option_at(slot, ranks).char)
 }
 
 pub spec fn Group.exact_score(self, ranks: [Size]) -> Int {
@@ -194,12 +209,35 @@ pub spec fn Group.option_at(self, slot: Int, ranks: [Size]) -> Alternative {
   }
 }
 
+proof fn verdict_on_spelling(group: Group, link: Link, ranks: [Size], texts: [Text]) {
+  require group.spells(link, ranks, texts)
+  claim group.satisfies(link, ranks) == link.constraint.accepts(texts)
+
+  prove every other: List<Text> {
+    if group.spells(link, ranks, other) { other == texts }
+  } by {
+    prove every at in 0..texts.size { other[at] == texts[at] } by {
+      same_chars_same_text(other[at], texts[at])
+    }
+  }
+}
+
 // A check can't tell two combinations apart if they agree on the slots that it reads.
 pub proof fn only_scope_matters(group: Group, link: Link, a: [Size], b: [Size]) {
   require group.has(a), group.has(b)
 
   spec agree = every slot in link.scope { slot >= a.size or a[slot] == b[slot] }
   claim if agree { group.satisfies(link, a) == group.satisfies(link, b) }
+
+  prove if agree {
+    every span in link.spans { group.spelling(span, a) == group.spelling(span, b) }
+  } by {
+    prove every span in link.spans { group.spelling(span, a) == group.spelling(span, b) } by {
+      prove every slot in span.start..span.end {
+        group.option_at(slot, a) == group.option_at(slot, b)
+      }
+    }
+  }
 }
 
 // A combination that's nowhere ahead of a corner loses at least what it loses at any one slot.
