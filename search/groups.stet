@@ -5,15 +5,10 @@
 // options.
 
 import graph
-import ../pages { chars_of, code_points_of, same_chars_same_text }
-import ../rules/forms { Constraint, Field, Form, constraints_of }
-import ../scans { Alternative, Position }
-
-// A position, with the characters that it could hold, from the most plausible to the least.
-pub data Slot { position: Position, options: List<Alternative> }
-  where options.size > 0 and every j in 0..options.size {
-    every i in 0..j { options[i].score >= options[j].score }
-  }
+import ../pages { Page, chars_of, code_points_of, same_chars_same_text }
+import ../rules/forms { Constraint, Form, constraints_of }
+import ../scans { Alternative }
+import ./slots { Slot, Unreadable, slots_of }
 
 // The slots that one field takes up.
 pub data Span { start: Size, end: Size } where start <= end
@@ -31,17 +26,15 @@ pub type Link {
 // The spans are keyed by a field's index in the form.
 pub data Group { slots: List<Slot> = [], spans: Map<Size, Span> = Map(), links: List<Link> = [] }
 
-// Nothing that was offered at this position suits its field's format.
-pub data Unreadable { position: Position }
+pub fn split(form: Form, page: Page) -> List<Group> fails Unreadable {
+  proved require page.size == form.fields.size
 
-// The page has the positions of each of the form's fields, in order.
-pub fn split(form: Form, page: [List<List<Alternative>>]) -> List<Group> fails Unreadable {
   labels = group_labels(form)
   var groups = Map<Size, Group>()
-  for index, field in form.fields {
+  for index in 0..form.fields.size {
     edit group = groups.get_or_insert(labels[index], Group {})
     start = group.slots.size
-    group.slots.append(slots_of(field, page[index]))
+    group.slots.append(slots_of(form, page, index))
     group.spans[index] = Span { start, end: group.slots.size }
   }
 
@@ -65,33 +58,6 @@ fn group_labels(form: Form) -> List<Size> {
   }
 
   sets.labels(form.fields.size)
-}
-
-fn slots_of(field: Field, positions: [List<Alternative>]) -> List<Slot> {
-  var slots = List<Slot>()
-  for index, offered in positions {
-    position = Position { field: field.name, index }
-    options = ranked(offered.filter(each => field.format.allows(each.char, index, positions.size)))
-    if options.is_empty() { fail Unreadable { position } }
-    slots.push(Slot { position, options })
-  }
-
-  slots
-}
-
-// A character that's offered twice keeps only its higher score, or a record would be its own rival.
-fn ranked(take alternatives: List<Alternative>) -> List<Alternative> {
-  claim every option in result { (old alternatives).has(option) }
-  claim every offered in old alternatives {
-    any option in result {
-      option.char == offered.char and option.score >= offered.score
-    }
-  }
-
-  alternatives.sort_by(each => (each.char, -each.score))
-  alternatives.dedup_by(each => each.char)
-  alternatives.sort_by(each => -each.score)
-  alternatives
 }
 
 fn link_of(constraint: Constraint, spans: Map<Size, Span>) -> Link {

@@ -1,8 +1,9 @@
 // Picks the position that a person could most usefully look at.
 
 import ../scans { Position }
-import ./groups { Group, Slot }
+import ./groups { Group }
 import ./search { Search, runner_up_differs }
+import ./slots { Slot }
 import ./standing { standing_of }
 
 // It's none if choosing among the offered characters couldn't change the answer.

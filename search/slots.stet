@@ -1,0 +1,121 @@
+// Narrows what was offered at each position to the characters that are worth trying, in order.
+
+import ../pages { Page, best_score, offers }
+import ../rules/formats { Format }
+import ../rules/forms { Form }
+import ../scans { Alternative, Position }
+
+// A position, with the characters that it could hold, from the most plausible to the least. The
+// field is an index into the form's fields.
+pub data Slot { field: Size, position: Position, options: List<Alternative> }
+  where options.size > 0 and every j in 0..options.size {
+    every i in 0..j { options[i].score >= options[j].score }
+  }
+
+// Nothing that was offered at this position suits its field's format.
+pub data Unreadable { position: Position }
+
+pub fn slots_of(form: Form, page: Page, field: Size) -> List<Slot> fails Unreadable {
+  proved require field < page.size == form.fields.size
+  claim if succeeds {
+    result.size == page[field].size and every index, slot in result {
+      slot.field == field and slot.position.index == index and slot.is_true_to(form, page)
+    }
+  }
+
+  claim if fails Unreadable { position } {
+    position.field == form.fields[field].name and is_hopeless(form, page, field, position.index)
+  }
+
+  (name, format) = (form.fields[field].name, form.fields[field].format)
+  var slots = List<Slot>()
+  for index, offered in page[field] {
+    invariant slots.size == index and every at, slot in slots {
+      slot.field == field and slot.position.index == at and slot.is_true_to(form, page)
+    }
+
+    position = Position { field: name, index }
+    options = options_among(offered, format, index, page[field].size)
+    if options.is_empty() { fail Unreadable { position } }
+    slots.push(Slot { field, position, options })
+  }
+
+  slots
+}
+
+fn options_among(
+  offered: [Alternative],
+  format: Format,
+  index: Size,
+  width: Size,
+) -> List<Alternative> {
+  proved require index < width <= 1 << 48
+  claim are_options_among(result, offered, format, index, width)
+
+  ranked(offered.filter(each => format.allows(each.char, index, width)))
+}
+
+// A character that's offered twice keeps only its higher score, or a record would be its own rival.
+fn ranked(take alternatives: List<Alternative>) -> List<Alternative> {
+  claim every option in result { (old alternatives).has(option) }
+  claim every offered in old alternatives {
+    any option in result {
+      option.char == offered.char and option.score >= offered.score
+    }
+  }
+
+  claim has_no_repeats(result)
+
+  alternatives.sort_by(each => (each.char, -each.score))
+  alternatives.dedup_by(each => each.char)
+  alternatives.sort_by(each => -each.score)
+  alternatives
+}
+
+// The slot names a position of the page, and has that position's options.
+pub spec fn Slot.is_true_to(self, form: Form, page: Page) -> Bool {
+  index = @position.index
+  @field < page.size == form.fields.size
+    and index < page[@field].size
+    and @position.field == form.fields[@field].name
+    and are_options_among(
+      @options,
+      page[@field][index],
+      form.fields[@field].format,
+      index,
+      page[@field].size,
+    )
+}
+
+// The options have each offered character that suits the format, once, and with its best score.
+// They have nothing that wasn't offered.
+pub spec fn are_options_among(
+  options: [Alternative],
+  offered: [Alternative],
+  format: Format,
+  index: Int,
+  width: Int,
+) -> Bool {
+  opaque
+  has_no_repeats(options)
+    and (every option in options {
+      offers(offered, option.char) and option.score == best_score(offered, option.char)
+    })
+    and every each in offered {
+      if format.admits(each.char, index, width) { offers(options, each.char) }
+    }
+}
+
+pub spec fn has_no_repeats(options: [Alternative]) -> Bool {
+  every j in 0..options.size {
+    every i in 0..j { options[i].char != options[j].char }
+  }
+}
+
+pub spec fn is_hopeless(form: Form, page: Page, field: Int, index: Int) -> Bool {
+  0 <= field < page.size == form.fields.size
+    and 0 <= index < page[field].size
+    and every each in page[field][index] {
+      not form.fields[field].format.admits(each.char, index, page[field].size)
+    }
+}
