@@ -12,9 +12,9 @@ import ./rules/checks
 import ./rules/formats
 import ./rules/forms
 import ./scans
-import ./search/groups
 import ./search/inspection { position_to_inspect }
 import ./search/search { Search }
+import ./search/splitting { split }
 import ./search/standing { Picks, are_the_best, are_valid, leads_by, shortfall }
 
 pub type Form = forms.Form
@@ -86,7 +86,7 @@ pub fn choose(
   }
 
   page = page_of(form, scan)
-  parts = groups.split(form, page) catch unreadable {
+  parts = split(form, page) catch unreadable {
     obstacle = obstacle_of([checks.format_check(unreadable.position.field)])
     return Report { verdict: :no_valid_reading(obstacle), inspect: unreadable.position, work: 0 }
   }

@@ -1,14 +1,12 @@
-// Splits a page into groups of fields that no check connects. Each is searched by itself, so the
-// work for unrelated doubts adds up instead of multiplying.
+// A group of fields that checks connect, and what its combinations spell and score.
 //
 // A combination is written as `ranks`: for each of a group's slots, the index of one of its
 // options.
 
-import graph
-import ../pages { Page, chars_of, code_points_of, same_chars_same_text }
-import ../rules/forms { Constraint, Form, constraints_of }
+import ../pages { chars_of, code_points_of, same_chars_same_text }
+import ../rules/forms { Constraint }
 import ../scans { Alternative }
-import ./slots { Slot, Unreadable, slots_of }
+import ./slots { Slot }
 
 // The slots that one field takes up.
 pub data Span { start: Size, end: Size } where start <= end
@@ -26,41 +24,9 @@ pub type Link {
 // The spans are keyed by a field's index in the form.
 pub data Group { slots: List<Slot> = [], spans: Map<Size, Span> = Map(), links: List<Link> = [] }
 
-pub fn split(form: Form, page: Page) -> List<Group> fails Unreadable {
-  proved require page.size == form.fields.size
+pub fn Link.new(constraint: Constraint, spans: Map<Size, Span>) -> Link {
+  claim identical(result.constraint, constraint) and result.is_placed_by(spans)
 
-  labels = group_labels(form)
-  var groups = Map<Size, Group>()
-  for index in 0..form.fields.size {
-    edit group = groups.get_or_insert(labels[index], Group {})
-    start = group.slots.size
-    group.slots.append(slots_of(form, page, index))
-    group.spans[index] = Span { start, end: group.slots.size }
-  }
-
-  for constraint in constraints_of(form) {
-    edit group = groups.get(labels[constraint.fields[0]]) else panic("every field has a group")
-    group.links.push(link_of(constraint, group.spans))
-  }
-
-  // The fewer slots a failed check reads, the more combinations it rules out, so those go first.
-  // The sort is stable, which keeps a field's format ahead of every check on that field.
-  var sorted = groups.values()
-  for edit group in sorted { group.links.sort_by(link => link.scope.size) }
-  sorted
-}
-
-// Two fields get the same label if a chain of checks connects them.
-fn group_labels(form: Form) -> List<Size> {
-  var sets = graph.UnionFind()
-  for constraint in constraints_of(form) {
-    for field in constraint.fields { _ = sets.union(constraint.fields[0], field) }
-  }
-
-  sets.labels(form.fields.size)
-}
-
-fn link_of(constraint: Constraint, spans: Map<Size, Span>) -> Link {
   var own = List<Span>(), scope = List<Size>()
   for field in constraint.fields {
     span = spans.get(field) else panic("a check's fields are in one group")
@@ -132,6 +98,11 @@ fn Group.passes(self, link: Link, ranks: [Size]) -> Bool {
 }
 
 // Claims about a search are written in these terms.
+
+pub spec fn Link.is_placed_by(self, spans: Map<Size, Span>) -> Bool {
+  @spans.size == @constraint.fields.size
+    and every at, field in @constraint.fields { spans.get(field) == @spans[at] }
+}
 
 // Whether the ranks pick one option for each slot.
 pub spec fn Group.has(self, ranks: [Size]) -> Bool {

@@ -1,5 +1,6 @@
 import ../rules/forms { Field, Form }
 import ../scans { Alternative }
+import ./splitting { split }
 
 // Three fields of one digit, a + b = c. Each list has the scores of the digits from 0 up.
 fn addition(scores: [[i8; 4]; 3]) -> Search {
@@ -10,7 +11,7 @@ fn addition(scores: [[i8; 4]; 3]) -> Search {
     page.push([List.filled_by(4, digit => Alternative(Char("0123"[digit]), row[digit]))])
   }
 
-  Search(groups.split(form, page)[0])
+  Search(split(form, page)[0])
 }
 
 test "it finds each valid combination once, with the most plausible first" (scores: [[i8; 4]; 3]) {
@@ -35,7 +36,7 @@ test "a failed check rules out every combination of the fields that it doesn't r
     [Check.in_order(["short", "long"]), Check.range("short", low: "9")],
   )
   doubt: List<Alternative> = [Alternative('3', 0), Alternative('8', -1)]
-  var search = Search(groups.split(form, [List.filled(60, doubt), [doubt]])[0])
+  var search = Search(split(form, [List.filled(60, doubt), [doubt]])[0])
   search.step()
   expect search.ceiling() is none and search.found.is_empty()
   expect search.failed_checks().map(check => check.name) == ["range of short"]

@@ -1,6 +1,6 @@
 import ../rules/checks { Check }
 import ../rules/forms { Field }
-import ../scans { Position }
+import ../scans { Alternative, Position }
 
 const three_or_eight: List<Alternative> = [Alternative('8', -5), Alternative('3', -1)]
 
