@@ -39,10 +39,13 @@ pub spec fn is_valid(form: Form, page: Page, record: Record) -> Bool {
 
 // Whether each of the record's characters was offered at its position.
 pub spec fn is_on(page: Page, record: Record) -> Bool {
-  record.size == page.size and every field, positions in page {
-    chars_of(record[field]).size == positions.size
-      and every index, offered in positions { offers(offered, char_in(record, field, index)) }
-  }
+  record.size == page.size and every field in 0..page.size { is_field_on(page, record, field) }
+}
+
+pub spec fn is_field_on(page: Page, record: Record, field: Int) -> Bool {
+  0 <= field < min(page.size, record.size)
+    and chars_of(record[field]).size == page[field].size
+    and every index, offered in page[field] { offers(offered, char_in(record, field, index)) }
 }
 
 pub spec fn offers(offered: [Alternative], char: Char) -> Bool {

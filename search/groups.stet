@@ -122,7 +122,7 @@ pub spec fn Group.satisfies(self, link: Link, ranks: [Size]) -> Bool {
 }
 
 // Whether these are the texts that the combination gives to the link's fields.
-spec fn Group.spells(self, link: Link, ranks: [Size], texts: [Text]) -> Bool {
+pub spec fn Group.spells(self, link: Link, ranks: [Size], texts: [Text]) -> Bool {
   texts.size == link.spans.size
     and every at, span in link.spans { chars_of(texts[at]) == @spelling(span, ranks) }
 }
@@ -146,7 +146,7 @@ pub spec fn Group.option_at(self, slot: Int, ranks: [Size]) -> Alternative {
   }
 }
 
-proof fn verdict_on_spelling(group: Group, link: Link, ranks: [Size], texts: [Text]) {
+pub proof fn verdict_on_spelling(group: Group, link: Link, ranks: [Size], texts: [Text]) {
   require group.spells(link, ranks, texts)
   claim group.satisfies(link, ranks) == link.constraint.accepts(texts)
 
