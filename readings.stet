@@ -6,7 +6,7 @@
 pub module
 
 import ./pages { Page, page_of }
-import ./records
+import ./records { are_searches_of }
 import ./rules/check_digits
 import ./rules/checks
 import ./rules/formats
@@ -15,7 +15,8 @@ import ./scans
 import ./search/inspection { position_to_inspect }
 import ./search/search { Search }
 import ./search/splitting { split }
-import ./search/standing { Picks, are_the_best, are_valid, leads_by, shortfall }
+import ./search/standing { are_the_best, are_valid, groups_of, leads_by, shortfall }
+import ./search/translation { Picks }
 
 pub type Form = forms.Form
 pub type Field = forms.Field
@@ -91,7 +92,9 @@ pub fn choose(
     return Report { verdict: :no_valid_reading(obstacle), inspect: unreadable.position, work: 0 }
   }
 
+  spec groups = parts
   searches = standing.run(parts, work_limit)
+  prove identical(groups_of(searches), groups)
   Report {
     verdict: judge(form, page, searches, margin),
     inspect: if standing.weakest(searches) is some(index) {
@@ -104,7 +107,7 @@ pub fn choose(
 }
 
 fn judge(form: Form, page: Page, searches: [Search], margin: Margin) -> Verdict {
-  proved require every search in searches { search.is_sound() }
+  proved require are_searches_of(searches, form, page)
   claim if result is :accepted(choice) | :too_close(choice) | :out_of_work(some(choice)) {
     leads_by(searches, choice.lead) and choice.is_consistent()
   }

@@ -1,8 +1,14 @@
 // Puts the groups' combinations back together as a whole record.
 
+import ./pages { Page, Record, chars_of, is_valid, score_on }
 import ./rules/forms { Form }
-import ./scans { Alternative }
+import ./search/groups { Group }
 import ./search/search { Search }
+import ./search/splitting { is_in_one_group, is_part_of, is_split_of }
+import ./search/standing { groups_of }
+import ./search/translation {
+  Picks, all_spell, are_valid_for, score_of_pick, score_of_picks, spells_field,
+}
 
 // A valid record, with its fields in the form's order.
 pub data Reading { fields: Map<Text, Text>, score: Int }
@@ -11,35 +17,103 @@ Reading is Shown {
   fn text(self) -> Text { @fields.map((name, text) => "{name}={text}").join(" ") }
 }
 
+// It has the form's fields, its texts are a valid record, and its score is that record's.
+pub spec fn Reading.is_true_to(self, form: Form, page: Page) -> Bool {
+  @fields.keys() == form.fields.map(field => field.name)
+    and is_valid(form, page, @fields.values())
+    and @score == score_on(page, @fields.values())
+}
+
 // Takes the best combination of each group, or the second best of the one at `second_in`.
-pub fn assemble(
-  form: Form,
-  page: [List<List<Alternative>>],
-  searches: [Search],
-  second_in: Size? = none,
-) -> Reading {
+pub fn assemble(form: Form, page: Page, searches: [Search], second_in: Size? = none) -> Reading {
+  proved require are_searches_of(searches, form, page), has_choices(searches, second_in)
+  claim result.is_true_to(form, page)
   claim result.score == total_score(searches, second_in)
+  claim all_spell(groups_of(searches), chosen_picks(searches, second_in), result.fields.values())
 
-  var texts = List.filled(form.fields.size, Text("")), score = 0
-  for index, search in searches {
-    candidate = search.found[if second_in == index { 1 } else { 0 }]
-    score += candidate.score
-    for field, span in search.group.spans {
-      texts[field] = search.group.text(span, candidate.ranks)
-    }
-  }
+  texts = record_of(form, page, searches, second_in)
 
-  // The search works on a rearranged page, so its answer is held against what the caller gave.
+  // The record is proved to be valid without this check, which is a second line of defense.
   if not is_offered(page, texts) or not form.passes(texts) {
     panic("the search chose an invalid record")
   }
 
-  var fields = Map<Text, Text>()
-  for index, field in form.fields { fields[field.name] = texts[index] }
-  Reading { fields, score }
+  var score = 0
+  for index, search in searches { score += search.found[choice_in(index, second_in)].score }
+  prove score == total_score(searches, second_in)
+  proof {
+    chosen_scores(searches, second_in)
+    translation.scores_add_up(
+      groups_of(searches),
+      form,
+      page,
+      chosen_picks(searches, second_in),
+      texts,
+    )
+  }
+
+  Reading { fields: named(form, texts), score }
 }
 
-fn is_offered(page: [List<List<Alternative>>], texts: [Text]) -> Bool {
+fn choice_in(index: Int, second_in: Size?) -> Size {
+  if second_in == index { 1 } else { 0 }
+}
+
+fn record_of(form: Form, page: Page, searches: [Search], second_in: Size?) -> Record {
+  proved require are_searches_of(searches, form, page), has_choices(searches, second_in)
+
+  spec groups = groups_of(searches)
+  spec picks = chosen_picks(searches, second_in)
+  claim all_spell(groups, picks, result) and is_valid(form, page, result)
+
+  proof chosen_scores(searches, second_in)
+  var texts = List.filled(form.fields.size, Text(""))
+  for index, search in searches {
+    invariant texts.size == page.size
+    invariant every at in 0..index {
+      every field, _ in groups[at].spans { spells_field(groups[at], picks[at], texts, field) }
+    }
+
+    prove every at in 0..index {
+      every field, _ in groups[at].spans { not search.group.spans.has(field) }
+    } by {
+      prove field < page.size
+      prove is_in_one_group(field, groups)
+    }
+
+    write_fields(edit texts, search.group, search.found[choice_in(index, second_in)].ranks)
+  }
+
+  proof translation.what_is_found_is_valid(groups, form, page, picks, texts)
+  texts
+}
+
+fn write_fields(edit texts: Record, group: Group, ranks: [Size]) {
+  claim texts.size == old texts.size
+  claim every field, _ in group.spans { spells_field(group, ranks, texts, field) }
+  claim every field in 0..texts.size {
+    group.spans.has(field) or texts[field] == (old texts)[field]
+  }
+
+  for field, span in group.spans { texts[field] = group.text(span, ranks) }
+}
+
+fn named(form: Form, texts: Record) -> Map<Text, Text> {
+  proved require texts.size == form.fields.size
+  claim result.keys() == form.fields.map(field => field.name) and result.values() == texts
+
+  var fields = Map<Text, Text>()
+  for index, field in form.fields {
+    invariant fields.keys() == form.fields[..index].map(each => each.name)
+      and fields.values() == texts[..index]
+
+    fields[field.name] = texts[index]
+  }
+
+  fields
+}
+
+fn is_offered(page: Page, texts: [Text]) -> Bool {
   for field, positions in page {
     chars = texts[field].char_list()
     if chars.size != positions.size { return false }
@@ -49,6 +123,45 @@ fn is_offered(page: [List<List<Alternative>>], texts: [Text]) -> Bool {
   }
 
   true
+}
+
+pub spec fn are_searches_of(searches: [Search], form: Form, page: Page) -> Bool {
+  page.size <= 1 << 48
+    and is_split_of(groups_of(searches), form, page)
+    and every search in searches { search.is_sound() }
+}
+
+pub spec fn has_choices(searches: [Search], second_in: Size?) -> Bool {
+  every index, search in searches {
+    search.found.size > Int(second_in is some(at) and at == index)
+  }
+}
+
+pub spec fn chosen_picks(searches: [Search], second_in: Size?) -> Picks {
+  opaque
+
+  claim result.size == searches.size and every index in 0..searches.size {
+    result[index] == chosen_ranks(searches, second_in, index)
+  }
+
+  range_list(0, searches.size).map(at => chosen_ranks(searches, second_in, at))
+}
+
+pub spec fn chosen_ranks(searches: [Search], second_in: Size?, index: Int) -> List<Size> {
+  search = searches.get(index) else return []
+  search.found.get(if second_in is some(at) and at == index { 1 } else { 0 })?.ranks else []
+}
+
+pub proof fn chosen_scores(searches: [Search], second_in: Size?) {
+  require has_choices(searches, second_in), every search in searches { search.is_sound() }
+
+  spec picks = chosen_picks(searches, second_in)
+  claim are_valid_for(groups_of(searches), picks)
+  claim total_score(searches, second_in) == score_of_picks(groups_of(searches), picks)
+
+  prove every at in 0..searches.size {
+    chosen_score(searches, second_in, at) == score_of_pick(groups_of(searches), picks, at)
+  }
 }
 
 pub spec fn total_score(searches: [Search], second_in: Size?) -> Int {

@@ -1,3 +1,5 @@
+import ./scans { Alternative }
+
 test "the last check on a record refuses a character that wasn't offered at its position" {
   page: List<List<List<Alternative>>> = [
     [[Alternative('3', 0), Alternative('8', -1)], [Alternative('£', 0)]],

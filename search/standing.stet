@@ -5,6 +5,7 @@
 
 import ./groups { Group }
 import ./search { Search }
+import ./translation { Picks }
 
 // How far the best record's score is above that of every other valid one.
 pub type Lead =
@@ -125,8 +126,14 @@ data Turn { strength: (Int, Int, Int), index: Size }
 
 fn is_weaker(a: Turn, b: Turn) -> Bool { (a.strength, a.index) < (b.strength, b.index) }
 
-// In claims, a record is a combination for each group.
-pub type Picks = List<List<Size>>
+pub spec fn groups_of(searches: [Search]) -> List<Group> {
+  opaque
+
+  claim result.size == searches.size
+    and every index, search in searches { identical(result[index], search.group) }
+
+  searches.map(search => search.group)
+}
 
 pub spec fn are_valid(searches: [Search], picks: Picks) -> Bool {
   picks.size == searches.size
