@@ -5,18 +5,21 @@
 
 pub module
 
-import ./pages { Page, page_of }
-import ./records { are_searches_of }
+part readings_proofs
+
+import ./pages { Page, Record, has_just_the_fields, is_valid, page_of, score_on }
+import ./records { are_searches_of, chosen_picks, has_choices }
 import ./rules/check_digits
 import ./rules/checks
 import ./rules/formats
 import ./rules/forms
 import ./scans
 import ./search/inspection { position_to_inspect }
-import ./search/search { Search }
+import ./search/search { Search, runner_up_differs }
+import ./search/slots
 import ./search/splitting { split }
 import ./search/standing { are_the_best, are_valid, groups_of, leads_by, shortfall }
-import ./search/translation { Picks }
+import ./search/translation { Picks, all_spell, picks_of }
 
 pub type Form = forms.Form
 pub type Field = forms.Field
@@ -70,6 +73,24 @@ spec fn Choice.is_consistent(self) -> Bool {
   }
 }
 
+// Both records are valid and have their true scores. No other valid record is ahead of the best, or
+// nearer to it than the lead says.
+spec fn Choice.is_true_to(self, form: Form, page: Page) -> Bool {
+  best = @best.fields.values()
+  @is_consistent()
+    and @best.is_true_to(form, page)
+    and (if @runner_up is some(rival) {
+      rival.is_true_to(form, page) and rival.fields.values() != best
+    } else {
+      true
+    })
+    and every other: Record {
+      if is_valid(form, page, other) and other != best {
+        @lead.allows_rival(@best.score - score_on(page, other))
+      }
+    }
+}
+
 // No reading that fits these fields' formats passes all of these checks.
 pub data Obstacle { fields: List<Text>, checks: List<Text> }
 
@@ -81,13 +102,33 @@ pub fn choose(
   margin: Margin,
   work_limit: Work = default_work_limit,
 ) -> Report fails ScanError {
+  claim succeeds == has_just_the_fields(form, scan)
   claim if succeeds { result.work <= work_limit }
   claim if succeeds and result.verdict is :too_close(choice) {
     choice.runner_up is not none and choice.lead is :exactly(points) and points <= margin
   }
 
+  claim if succeeds and page_of(form, scan) returns page {
+    match result.verdict {
+      :accepted(choice) | :too_close(choice) | :out_of_work(some(choice)) =>
+        choice.is_true_to(form, page)
+      :out_of_work(none) => true
+      :no_valid_reading(_) => every record: Record { not is_valid(form, page, record) }
+    }
+  }
+
+  // A record is never accepted while another valid one is within the margin.
+  claim if succeeds and result.verdict is :accepted(choice) and page_of(form, scan) returns page {
+    every other: Record {
+      if is_valid(form, page, other) and other != choice.best.fields.values() {
+        score_on(page, other) < score_on(page, choice.best.fields.values()) - margin
+      }
+    }
+  }
+
   page = page_of(form, scan)
   parts = split(form, page) catch unreadable {
+    proof a_hopeless_position_leaves_no_record(form, page, unreadable.position)
     obstacle = obstacle_of([checks.format_check(unreadable.position.field)])
     return Report { verdict: :no_valid_reading(obstacle), inspect: unreadable.position, work: 0 }
   }
@@ -123,6 +164,17 @@ fn judge(form: Form, page: Page, searches: [Search], margin: Margin) -> Verdict 
     every picks: Picks { not are_valid(searches, picks) }
   }
 
+  claim if result is :accepted(choice) | :too_close(choice) | :out_of_work(some(choice)) {
+    choice.is_true_to(form, page)
+  }
+
+  claim if result is :accepted(choice) { choice.lead.clears(margin) }
+  claim every record: Record {
+    if is_valid(form, page, record) { result is not :no_valid_reading(_) }
+  } by {
+    a_valid_record_has_valid_picks(form, page, searches, record)
+  }
+
   weakest = standing.weakest(searches)
   lead = match standing.standing_of_page(searches) {
     :impossible => {
@@ -140,7 +192,14 @@ fn judge(form: Form, page: Page, searches: [Search], margin: Margin) -> Verdict 
     none
   }
 
-  proof if weakest is some(index) { records.second_choice_costs_its_gap(searches, index) }
+  proof {
+    if weakest is some(index) { records.second_choice_costs_its_gap(searches, index) }
+    the_best_leads_every_record(form, page, searches, best, lead)
+    if runner_up is some(rival) and weakest is some(index) {
+      the_runner_up_differs(form, page, searches, index, best, rival)
+    }
+  }
+
   decide(Choice { best, lead, runner_up }, margin)
 }
 

@@ -178,3 +178,14 @@ pub proof fn second_choice_costs_its_gap(searches: [Search], index: Size) {
     total_score(searches, none) - total_score(searches, index) == best.score - second.score
   }
 }
+
+pub proof fn shortfall_is_the_difference(searches: [Search], picks: Picks) {
+  require has_choices(searches, none), picks.size == searches.size
+  claim standing.shortfall(searches, picks)
+    == total_score(searches, none) - score_of_picks(groups_of(searches), picks)
+
+  prove every at in 0..searches.size {
+    standing.shortfall_at(searches, picks, at)
+      == chosen_score(searches, none, at) - score_of_pick(groups_of(searches), picks, at)
+  }
+}

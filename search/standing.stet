@@ -151,7 +151,7 @@ pub spec fn shortfall(searches: [Search], picks: Picks) -> Int {
   range_list(0, searches.size).sum(index => shortfall_at(searches, picks, index))
 }
 
-spec fn shortfall_at(searches: [Search], picks: Picks, index: Int) -> Int {
+pub spec fn shortfall_at(searches: [Search], picks: Picks, index: Int) -> Int {
   if not 0 <= index < min(searches.size, picks.size) or searches[index].found.size == 0 { return 0 }
   searches[index].found[0].score - searches[index].group.exact_score(picks[index])
 }

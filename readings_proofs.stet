@@ -1,0 +1,104 @@
+// Why what's true of the groups' searches is true of the caller's form and scan.
+
+part of readings
+
+proof fn a_hopeless_position_leaves_no_record(form: Form, page: Page, position: Position) {
+  require any field in 0..form.fields.size { slots.is_hopeless(form, page, field, position.index) }
+  claim every record: Record { not is_valid(form, page, record) }
+
+  prove every record: Record {
+    every field in 0..form.fields.size {
+      not (is_valid(form, page, record) and slots.is_hopeless(form, page, field, position.index))
+    }
+  } by {
+    forms.accepted_fields_fit(form, record, field)
+    prove pages.is_field_on(page, record, field)
+    prove form.fields[field].format.admits(
+      pages.char_in(record, field, position.index),
+      position.index,
+      page[field].size,
+    )
+  }
+}
+
+proof fn a_valid_record_has_valid_picks(
+  form: Form,
+  page: Page,
+  searches: [Search],
+  record: Record,
+) {
+  require are_searches_of(searches, form, page), is_valid(form, page, record)
+
+  spec picks = picks_of(groups_of(searches), record)
+  claim are_valid(searches, picks) and all_spell(groups_of(searches), picks, record)
+
+  translation.a_valid_record_is_searched(groups_of(searches), form, page, record)
+}
+
+proof fn the_best_leads_every_record(
+  form: Form,
+  page: Page,
+  searches: [Search],
+  best: Reading,
+  lead: Lead,
+) {
+  spec groups = groups_of(searches)
+  spec best_picks = chosen_picks(searches, none)
+
+  require are_searches_of(searches, form, page),
+    has_choices(searches, none),
+    leads_by(searches, lead)
+  require best.is_true_to(form, page), best.score == records.total_score(searches, none)
+  require all_spell(groups, best_picks, best.fields.values())
+
+  claim every other: Record {
+    if is_valid(form, page, other) and other != best.fields.values() {
+      lead.allows_rival(best.score - score_on(page, other))
+    }
+  } by {
+    picks = picks_of(groups, other)
+    a_valid_record_has_valid_picks(form, page, searches, other)
+    if are_the_best(searches, picks) {
+      prove picks == best_picks
+      translation.same_picks_same_record(groups, form, page, picks, other, best.fields.values())
+    }
+
+    translation.scores_add_up(groups, form, page, picks, other)
+    records.shortfall_is_the_difference(searches, picks)
+  }
+}
+
+proof fn the_runner_up_differs(
+  form: Form,
+  page: Page,
+  searches: [Search],
+  index: Size,
+  best: Reading,
+  rival: Reading,
+) {
+  spec groups = groups_of(searches)
+
+  require are_searches_of(searches, form, page), index < searches.size, has_choices(searches, index)
+  require all_spell(groups, chosen_picks(searches, none), best.fields.values())
+  require all_spell(groups, chosen_picks(searches, index), rival.fields.values())
+
+  claim best.fields.values() != rival.fields.values()
+
+  found = searches[index].found
+  runner_up_differs(searches[index])
+  prove translation.spells(groups[index], found[0].ranks, best.fields.values())
+  prove translation.spells(groups[index], found[1].ranks, rival.fields.values())
+  prove every at in 0..groups[index].slots.size {
+    if best.fields.values() == rival.fields.values() { found[0].ranks[at] == found[1].ranks[at] }
+  } by {
+    translation.slot_is_spelled(groups[index], form, page, found[0].ranks, best.fields.values(), at)
+    translation.slot_is_spelled(
+      groups[index],
+      form,
+      page,
+      found[1].ranks,
+      rival.fields.values(),
+      at,
+    )
+  }
+}
