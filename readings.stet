@@ -63,6 +63,11 @@ pub type Verdict =
   // Every combination was ruled out, so more work wouldn't help.
   | no_valid_reading(Obstacle)
 
+// Whether the search stopped without having found the runner-up, or shown that there's none.
+spec fn Verdict.is_unfinished(self) -> Bool {
+  self is :out_of_work(_) | :accepted(Choice { lead: :at_least(_), .. })
+}
+
 pub data Choice { best: Reading, lead: Lead, runner_up: Reading? }
 
 // There's a runner-up just when the lead is exact, and it's that far behind.
@@ -104,6 +109,7 @@ pub fn choose(
 ) -> Report fails ScanError {
   claim succeeds == has_just_the_fields(form, scan)
   claim if succeeds { result.work <= work_limit }
+  claim if succeeds and result.verdict.is_unfinished() { result.work == work_limit }
   claim if succeeds and result.verdict is :too_close(choice) {
     choice.runner_up is not none and choice.lead is :exactly(points) and points <= margin
   }
@@ -169,6 +175,7 @@ fn judge(form: Form, page: Page, searches: [Search], margin: Margin) -> Verdict 
   }
 
   claim if result is :accepted(choice) { choice.lead.clears(margin) }
+  claim if standing.is_settled(searches) { not result.is_unfinished() }
   claim every record: Record {
     if is_valid(form, page, record) { result is not :no_valid_reading(_) }
   } by {

@@ -75,6 +75,8 @@ pub fn weakest(searches: [Search]) -> Size? {
     }
   }
 
+  claim if result is some(index) { is_weakest(searches, index) }
+
   searches.find_min_by(strength)
 }
 
@@ -88,6 +90,8 @@ pub fn standing_of_page(searches: [Search]) -> Standing {
     if result is :solved(lead) { a_page_leads_as_its_groups_do(searches, lead) }
   }
 
+  claim if is_settled(searches) { not result.is_open() }
+
   if weakest(searches) is some(index) { standing_of(searches[index]) } else { :solved(:unrivaled) }
 }
 
@@ -97,14 +101,16 @@ pub fn run(take groups: List<Group>, work_limit: Int) -> List<Search> {
   claim result.size == (old groups).size
     and every index, search in result { identical(search.group, (old groups)[index]) }
   claim result.sum(search => search.steps) <= max(work_limit, 0)
+  claim result.sum(search => search.steps) >= work_limit or is_settled(result)
 
   var searches = List<Search>(), turns = Heap<Turn>()
   for index, group in take groups {
     invariant searches.size == index and searches.sum(search => search.steps) == 0
+    invariant is_queue_of(turns, searches, except: none)
 
     search = Search(group)
-    turns.push(Turn { strength: strength(search), index }, is_weaker)
     searches.push(search)
+    give_turn(edit turns, searches, index)
   }
 
   for work in 0..work_limit {
@@ -113,10 +119,12 @@ pub fn run(take groups: List<Group>, work_limit: Int) -> List<Search> {
       search.is_sound() and identical(search.group, (old groups)[at])
     }
 
-    Turn { index, .. } = turns.pop(is_weaker) else break
+    invariant is_queue_of(turns, searches, except: none)
+
+    index = take_turn(edit turns, searches) else break
     if not standing_of(searches[index]).is_open() { break }
     searches[index].step()
-    turns.push(Turn { strength: strength(searches[index]), index }, is_weaker)
+    give_turn(edit turns, searches, index)
   }
 
   searches
@@ -125,6 +133,63 @@ pub fn run(take groups: List<Group>, work_limit: Int) -> List<Search> {
 data Turn { strength: (Int, Int, Int), index: Size }
 
 fn is_weaker(a: Turn, b: Turn) -> Bool { (a.strength, a.index) < (b.strength, b.index) }
+
+// Returns the index of the weakest search.
+fn take_turn(edit turns: Heap<Turn>, searches: [Search]) -> Size? {
+  proved require is_queue_of(turns, searches, except: none)
+  claim (result is none) == searches.is_empty()
+  claim if result is some(index) {
+    is_weakest(searches, index) and is_queue_of(turns, searches, except: index)
+  }
+
+  prove every at in 0..searches.size {
+    any turn in turns.items() { turn.index == at }
+  }
+
+  prove every turn in turns.items() { turns.items()[0].strength <= turn.strength }
+
+  Turn { index, .. } = try turns.pop(is_weaker)
+  prove turns_of(turns.items(), index) + 1 == turns_of((old turns).items(), index)
+  prove turns_of(turns.items(), index) == 0
+  index
+}
+
+fn give_turn(edit turns: Heap<Turn>, searches: [Search], index: Size) {
+  proved require index < searches.size, is_queue_of(turns, searches, except: index)
+  claim is_queue_of(turns, searches, except: none)
+
+  turns.push(Turn { strength: strength(searches[index]), index }, is_weaker)
+}
+
+// Each search has one turn, which has its present strength, apart from one that's being worked on.
+spec fn is_queue_of(turns: Heap<Turn>, searches: [Search], except: Size?) -> Bool {
+  is_heap(turns.items(), is_weaker)
+    and (every turn in turns.items() {
+      turn.index < searches.size
+        and except != turn.index
+        and turn.strength == strength_of(searches[turn.index])
+    })
+    and every index in 0..searches.size { except == index or turns_of(turns.items(), index) == 1 }
+}
+
+spec fn turns_of(turns: [Turn], index: Int) -> Int { turns.count(turn => turn.index == index) }
+
+spec fn strength_of(search: Search) -> (Int, Int, Int) {
+  opaque
+  strength(search)
+}
+
+// More work couldn't change how the page stands.
+pub spec fn is_settled(searches: [Search]) -> Bool {
+  searches.is_empty() or any index, search in searches {
+    is_weakest(searches, index) and not standing_of(search).is_open()
+  }
+}
+
+pub spec fn is_weakest(searches: [Search], index: Int) -> Bool {
+  0 <= index < searches.size
+    and every search in searches { strength_of(searches[index]) <= strength_of(search) }
+}
 
 pub spec fn groups_of(searches: [Search]) -> List<Group> {
   opaque
