@@ -8,12 +8,13 @@ pub module
 part readings_proofs
 
 import ./pages { Page, Record, has_just_the_fields, is_valid, page_of, score_on }
-import ./records { are_searches_of, chosen_picks, has_choices }
+import ./records { are_searches_of, chosen_picks, has_choices, tells_apart }
 import ./rules/check_digits
 import ./rules/checks
 import ./rules/formats
 import ./rules/forms
 import ./scans
+import ./search/groups { Group }
 import ./search/inspection { position_to_inspect }
 import ./search/search { Search, runner_up_differs }
 import ./search/slots
@@ -66,6 +67,14 @@ pub type Verdict =
 // Whether the search stopped without having found the runner-up, or shown that there's none.
 spec fn Verdict.is_unfinished(self) -> Bool {
   self is :out_of_work(_) | :accepted(Choice { lead: :at_least(_), .. })
+}
+
+spec fn Verdict.choice(self) -> Choice? {
+  if self is :accepted(choice) | :too_close(choice) | :out_of_work(some(choice)) {
+    choice
+  } else {
+    none
+  }
 }
 
 pub data Choice { best: Reading, lead: Lead, runner_up: Reading? }
@@ -132,6 +141,23 @@ pub fn choose(
     }
   }
 
+  // Looking at the position rules out the best record or the runner-up.
+  claim if succeeds
+      and result.verdict.choice() is some(choice)
+      and choice.runner_up is some(rival) {
+    result.inspect is some(position) and tells_apart(position, choice.best, rival)
+  }
+
+  // With no valid reading, a position is named only if nothing that was offered there suits it.
+  claim if succeeds
+      and result.verdict is :no_valid_reading(_)
+      and result.inspect is some(position)
+      and page_of(form, scan) returns page {
+    any index, field in form.fields {
+      position.field == field.name and slots.is_hopeless(form, page, index, position.index)
+    }
+  }
+
   page = page_of(form, scan)
   parts = split(form, page) catch unreadable {
     proof a_hopeless_position_leaves_no_record(form, page, unreadable.position)
@@ -172,6 +198,16 @@ fn judge(form: Form, page: Page, searches: [Search], margin: Margin) -> Verdict 
 
   claim if result is :accepted(choice) | :too_close(choice) | :out_of_work(some(choice)) {
     choice.is_true_to(form, page)
+  }
+
+  claim if result is :no_valid_reading(_) {
+    standing.weakest(searches) is some(index)
+      and standing.standing_of(searches[index]) is :impossible
+  }
+
+  claim if result.choice() is some(choice) and choice.runner_up is some(rival) {
+    standing.weakest(searches) is some(index)
+      and differ_as_found(searches[index], choice.best, rival)
   }
 
   claim if result is :accepted(choice) { choice.lead.clears(margin) }

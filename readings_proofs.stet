@@ -82,12 +82,22 @@ proof fn the_runner_up_differs(
   require all_spell(groups, chosen_picks(searches, none), best.fields.values())
   require all_spell(groups, chosen_picks(searches, index), rival.fields.values())
 
+  require best.is_true_to(form, page), rival.is_true_to(form, page)
+
   claim best.fields.values() != rival.fields.values()
+  claim differ_as_found(searches[index], best, rival)
 
   found = searches[index].found
   runner_up_differs(searches[index])
   prove translation.spells(groups[index], found[0].ranks, best.fields.values())
   prove translation.spells(groups[index], found[1].ranks, rival.fields.values())
+  prove every at, slot in groups[index].slots {
+    found[0].ranks[at] == found[1].ranks[at] or tells_apart(slot.position, best, rival)
+  } by {
+    a_reading_shows_a_slot(form, page, groups[index], found[0].ranks, best, at)
+    a_reading_shows_a_slot(form, page, groups[index], found[1].ranks, rival, at)
+  }
+
   prove every at in 0..groups[index].slots.size {
     if best.fields.values() == rival.fields.values() { found[0].ranks[at] == found[1].ranks[at] }
   } by {
@@ -101,4 +111,32 @@ proof fn the_runner_up_differs(
       at,
     )
   }
+}
+
+// Where the search's first two combinations differ, so do these records.
+spec fn differ_as_found(search: Search, best: Reading, rival: Reading) -> Bool {
+  search.found is [first, second, ..] and every at, slot in search.group.slots {
+    first.ranks.get(at) == second.ranks.get(at) or tells_apart(slot.position, best, rival)
+  }
+}
+
+proof fn a_reading_shows_a_slot(
+  form: Form,
+  page: Page,
+  group: Group,
+  ranks: [Size],
+  reading: Reading,
+  at: Size,
+) {
+  require splitting.is_part_of(group, form, page), at < group.slots.size
+  require reading.is_true_to(form, page), translation.spells(group, ranks, reading.fields.values())
+
+  spec slot = group.slots[at]
+  claim slots.has_no_repeats(slot.options)
+  claim reading.char_at(slot.position) == slot.options[ranks[at]].char
+
+  translation.slot_is_spelled(group, form, page, ranks, reading.fields.values(), at)
+  prove reading.fields.keys()[slot.field] == slot.position.field
+  prove reading.fields.get(slot.position.field) == reading.fields.values()[slot.field]
+  prove pages.is_field_on(page, reading.fields.values(), slot.field)
 }

@@ -2,6 +2,7 @@
 
 import ./pages { Page, Record, chars_of, is_valid, score_on }
 import ./rules/forms { Form }
+import ./scans { Position }
 import ./search/groups { Group }
 import ./search/search { Search }
 import ./search/splitting { is_in_one_group, is_part_of, is_split_of }
@@ -22,6 +23,15 @@ pub spec fn Reading.is_true_to(self, form: Form, page: Page) -> Bool {
   @fields.keys() == form.fields.map(field => field.name)
     and is_valid(form, page, @fields.values())
     and @score == score_on(page, @fields.values())
+}
+
+// Whether the two have different characters at the position.
+pub spec fn tells_apart(position: Position, a: Reading, b: Reading) -> Bool {
+  a.char_at(position) is some(ours) and b.char_at(position) is some(theirs) and ours != theirs
+}
+
+pub spec fn Reading.char_at(self, position: Position) -> Char? {
+  chars_of(try @fields.get(position.field)).get(position.index)
 }
 
 // Takes the best combination of each group, or the second best of the one at `second_in`.

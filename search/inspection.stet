@@ -2,7 +2,7 @@
 
 import ../scans { Position }
 import ./groups { Group }
-import ./search { Search, runner_up_differs }
+import ./search { Search, an_open_search_has_a_doubt, runner_up_differs }
 import ./slots { Slot }
 import ./standing { standing_of }
 
@@ -11,11 +11,26 @@ pub fn position_to_inspect(search: Search) -> Position? {
   // Where there's a runner-up, a position is named, and the two have different options there.
   claim if search.is_sound() and search.found.size > 1 {
     any index, slot in search.group.slots {
-      result == slot.position and search.found[0].ranks[index] != search.found[1].ranks[index]
+      result == slot.position
+        and is_weakest_difference(search.group, search.found[0].ranks, search.found[1].ranks, index)
     }
   }
 
-  proof runner_up_differs(search)
+  // If the work ran out first, it's the closest call for the best combination, or if that hasn't
+  // been found, for the scanner's first choices.
+  claim if search.is_sound() and standing_of(search).is_open() {
+    any index, slot in search.group.slots {
+      result == slot.position and is_closest_call(search.group, leading_ranks(search), index)
+    }
+  }
+
+  claim if standing_of(search) is :impossible | :solved(:unrivaled) { result is none }
+
+  proof {
+    runner_up_differs(search)
+    an_open_search_has_a_doubt(search)
+  }
+
   group = search.group
   slot = try match standing_of(search) {
     :impossible | :solved(:unrivaled) => none
@@ -31,12 +46,20 @@ pub fn position_to_inspect(search: Search) -> Position? {
 // the likeliest to be wrong, and if a check overruled the scanner there, other rivals dispute it
 // too.
 fn weakest_difference(group: Group, best: [Size], rival: [Size]) -> Size? {
+  claim if group.has(best) and group.has(rival) and best != rival {
+    result is some(slot) and is_weakest_difference(group, best, rival, slot)
+  }
+
   slots = group.all_slots().filter(slot => best[slot] != rival[slot])
   slots.min_by(slot => advantage(group.slots[slot], best[slot], over: rival[slot]))
 }
 
 // With no rival to go by, this is the slot whose chosen character is least ahead of another.
 fn closest_call(group: Group, ranks: [Size]) -> Size? {
+  claim if group.has(ranks) and any slot in group.slots { slot.options.size > 1 } {
+    result is some(slot) and is_closest_call(group, ranks, slot)
+  }
+
   slots = group.all_slots().filter(slot => group.slots[slot].options.size > 1)
   slots.min_by(
     slot => advantage(group.slots[slot], ranks[slot], over: if ranks[slot] == 0 { 1 } else { 0 })
@@ -45,4 +68,35 @@ fn closest_call(group: Group, ranks: [Size]) -> Size? {
 
 fn advantage(slot: Slot, rank: Size, over: Size) -> Int {
   slot.options[rank].score - slot.options[over].score
+}
+
+// The two differ at this slot, and nowhere that they differ is the best less far ahead.
+pub spec fn is_weakest_difference(group: Group, best: [Size], rival: [Size], slot: Int) -> Bool {
+  0 <= slot < best.size == rival.size
+    and best[slot] != rival[slot]
+    and every other in 0..best.size {
+      best[other] == rival[other]
+        or group.score_at(slot, best) - group.score_at(slot, rival)
+          <= group.score_at(other, best) - group.score_at(other, rival)
+    }
+}
+
+// No change of one character costs less than some change at this slot does.
+spec fn is_closest_call(group: Group, ranks: [Size], slot: Int) -> Bool {
+  0 <= slot < ranks.size == group.slots.size and any rank, option in group.slots[slot].options {
+    rank != ranks[slot]
+      and no_change_costs_less(group, ranks, group.score_at(slot, ranks) - option.score)
+  }
+}
+
+spec fn no_change_costs_less(group: Group, ranks: [Size], cost: Int) -> Bool {
+  every slot in 0..min(ranks.size, group.slots.size) {
+    every rank, option in group.slots[slot].options {
+      rank == ranks[slot] or cost <= group.score_at(slot, ranks) - option.score
+    }
+  }
+}
+
+spec fn leading_ranks(search: Search) -> List<Size> {
+  search.found.first()?.ranks else search.group.slots.map(_ => Size(0))
 }

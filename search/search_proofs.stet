@@ -146,3 +146,9 @@ pub proof fn runner_up_differs(search: Search) {
     search.found[0].ranks != search.found[1].ranks
   }
 }
+
+pub proof fn an_open_search_has_a_doubt(search: Search) {
+  claim if search.is_sound() and search.ceiling() is not none {
+    any slot in search.group.slots { slot.options.size > 1 }
+  }
+}
