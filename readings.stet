@@ -7,7 +7,7 @@ pub module
 
 part readings_proofs
 
-import ./pages { Page, Record, has_just_the_fields, is_valid, page_of, score_on }
+import ./pages { Page, Record, has_just_the_fields, is_on, is_valid, page_of, score_on }
 import ./records { are_searches_of, chosen_picks, has_choices, tells_apart }
 import ./rules/check_digits
 import ./rules/checks
@@ -16,7 +16,7 @@ import ./rules/forms
 import ./scans
 import ./search/groups { Group }
 import ./search/inspection { position_to_inspect }
-import ./search/search { Search, runner_up_differs }
+import ./search/search { Search, reject_everything, runner_up_differs }
 import ./search/slots
 import ./search/splitting { split }
 import ./search/standing { are_the_best, are_valid, groups_of, leads_by, shortfall }
@@ -108,6 +108,24 @@ spec fn Choice.is_true_to(self, form: Form, page: Page) -> Bool {
 // No reading that fits these fields' formats passes all of these checks.
 pub data Obstacle { fields: List<Text>, checks: List<Text> }
 
+spec fn Obstacle.rules_out_all(self, form: Form, page: Page) -> Bool {
+  every record: Record { not (is_on(page, record) and @lets_through(form, record)) }
+}
+
+spec fn Obstacle.lets_through(self, form: Form, record: Record) -> Bool {
+  record.size == form.fields.size
+    and (every index, field in form.fields {
+      if @fields.has(field.name) { field.format.accepts(record[index]) }
+    })
+    and every constraint in forms.constraints_of(form) {
+      if @checks.has(constraint.check.name) { constraint.holds_of(record) }
+    }
+}
+
+spec fn Obstacle.names(self, check: Check) -> Bool {
+  @checks.has(check.name) and every field in check.fields { @fields.has(field) }
+}
+
 // Searches for the best valid record and its runner-up. The best is accepted only if every other
 // valid record scores more than `margin` below it.
 pub fn choose(
@@ -128,7 +146,8 @@ pub fn choose(
       :accepted(choice) | :too_close(choice) | :out_of_work(some(choice)) =>
         choice.is_true_to(form, page)
       :out_of_work(none) => true
-      :no_valid_reading(_) => every record: Record { not is_valid(form, page, record) }
+      :no_valid_reading(obstacle) => obstacle.rules_out_all(form, page)
+        and every record: Record { not is_valid(form, page, record) }
     }
   }
 
@@ -160,8 +179,8 @@ pub fn choose(
 
   page = page_of(form, scan)
   parts = split(form, page) catch unreadable {
-    proof a_hopeless_position_leaves_no_record(form, page, unreadable.position)
     obstacle = obstacle_of([checks.format_check(unreadable.position.field)])
+    proof a_hopeless_position_leaves_no_record(form, page, unreadable.position, obstacle)
     return Report { verdict: :no_valid_reading(obstacle), inspect: unreadable.position, work: 0 }
   }
 
@@ -210,6 +229,7 @@ fn judge(form: Form, page: Page, searches: [Search], margin: Margin) -> Verdict 
       and differ_as_found(searches[index], choice.best, rival)
   }
 
+  claim if result is :no_valid_reading(obstacle) { obstacle.rules_out_all(form, page) }
   claim if result is :accepted(choice) { choice.lead.clears(margin) }
   claim if standing.is_settled(searches) { not result.is_unfinished() }
   claim every record: Record {
@@ -222,7 +242,10 @@ fn judge(form: Form, page: Page, searches: [Search], margin: Margin) -> Verdict 
   lead = match standing.standing_of_page(searches) {
     :impossible => {
       search = searches[weakest else panic("a page without fields is never impossible")]
-      return :no_valid_reading(obstacle_of(search.failed_checks()))
+      failed = search.failed_checks()
+      obstacle = obstacle_of(failed)
+      proof a_group_stops_the_page(form, page, search.group, failed, obstacle)
+      return :no_valid_reading(obstacle)
     }
     :unsolved => return :out_of_work(none)
     :solved(found) => found
@@ -252,6 +275,8 @@ fn decide(take choice: Choice, margin: Margin) -> Verdict {
 }
 
 fn obstacle_of(failed: [Check]) -> Obstacle {
+  claim every check in failed { result.names(check) }
+
   Obstacle {
     fields: Set.of(failed.flat_map(check => check.fields)).keys(),
     checks: failed.map(check => check.name),

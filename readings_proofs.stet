@@ -2,22 +2,74 @@
 
 part of readings
 
-proof fn a_hopeless_position_leaves_no_record(form: Form, page: Page, position: Position) {
-  require any field in 0..form.fields.size { slots.is_hopeless(form, page, field, position.index) }
+proof fn a_hopeless_position_leaves_no_record(
+  form: Form,
+  page: Page,
+  position: Position,
+  obstacle: Obstacle,
+) {
+  require obstacle.fields.has(position.field)
+  require any index, field in form.fields {
+    field.name == position.field and slots.is_hopeless(form, page, index, position.index)
+  }
+
+  claim obstacle.rules_out_all(form, page)
   claim every record: Record { not is_valid(form, page, record) }
 
-  prove every record: Record {
-    every field in 0..form.fields.size {
-      not (is_valid(form, page, record) and slots.is_hopeless(form, page, field, position.index))
+  prove every index in 0..form.fields.size {
+    every record: Record {
+      if slots.is_hopeless(form, page, index, position.index) and is_on(page, record) {
+        not form.fields[index].format.accepts(record[index]) and not form.accepts(record)
+      }
     }
   } by {
-    forms.accepted_fields_fit(form, record, field)
-    prove pages.is_field_on(page, record, field)
-    prove form.fields[field].format.admits(
-      pages.char_in(record, field, position.index),
+    if form.accepts(record) { forms.accepted_fields_fit(form, record, index) }
+    prove pages.is_field_on(page, record, index)
+    prove not form.fields[index].format.admits(
+      pages.char_in(record, index, position.index),
       position.index,
-      page[field].size,
+      page[index].size,
     )
+  }
+}
+
+proof fn a_group_stops_the_page(
+  form: Form,
+  page: Page,
+  group: Group,
+  failed: [Check],
+  obstacle: Obstacle,
+) {
+  require splitting.is_part_of(group, form, page), page.size == form.fields.size
+  require reject_everything(failed, group), every check in failed { obstacle.names(check) }
+  claim obstacle.rules_out_all(form, page)
+
+  prove every record: Record {
+    every link in group.links {
+      if is_on(page, record)
+          and obstacle.lets_through(form, record)
+          and obstacle.names(link.constraint.check) {
+        group.satisfies(link, translation.ranks_of(group, record))
+      }
+    }
+  } by {
+    ranks = translation.ranks_of(group, record)
+    prove splitting.is_link_of(link, form, group.spans)
+    prove link.constraint.is_looked_up_in(form.fields) and link.constraint.holds_of(record)
+    prove every at, field in link.constraint.fields {
+      translation.spells_field(group, ranks, record, field)
+    } by {
+      prove obstacle.fields.has(link.constraint.check.fields[at])
+      translation.a_fitting_field_is_kept(group, form, page, record, field)
+    }
+
+    translation.a_link_judges_as_its_constraint(group, link, ranks, record)
+  }
+
+  prove every record: Record {
+    not (is_on(page, record) and obstacle.lets_through(form, record))
+  } by {
+    prove group.has(translation.ranks_of(group, record))
   }
 }
 

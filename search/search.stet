@@ -67,6 +67,15 @@ pub fn Search.ceiling(self) -> Int? {
 
 // The checks that have rejected a combination.
 pub fn Search.failed_checks(self) -> List<Check> {
+  // If there's no valid combination, those checks are enough to reject them all.
+  claim if @is_sound() and @found.is_empty() and @ceiling() is none {
+    reject_everything(result, @group)
+  }
+
+  prove if @is_sound() and @found.is_empty() and @ceiling() is none {
+    every ranks: List<Size> { not @is_unrefuted(ranks) }
+  }
+
   @conflicts.map(link => @group.links[link].constraint.check)
 }
 
@@ -102,8 +111,9 @@ pub fn Search.step(edit self) {
 fn Search.take_best_branch(edit self) -> Branch {
   proved require @is_sound()
   claim @is_queue_sound() and result.is_ready(@group) and (old self).bounds_the_rest(result.score)
+  claim @has_noted(result.conflict)
   claim every ranks: List<Size> {
-    if @group.is_valid(ranks) {
+    if @is_unrefuted(ranks) {
       @times_held(ranks) + Int(result.region.has_untried(ranks)) == 1
     }
   }
@@ -126,8 +136,9 @@ fn Search.try_corner(edit self, trail: Frozen<Trail>, region: Region) {
   }
 
   claim every ranks: List<Size> {
-    if @group.is_valid(ranks) {
-      @times_held(ranks) == (old self).times_held(ranks) + Int(region.has(ranks))
+    if @is_unrefuted(ranks) {
+      (old self).is_unrefuted(ranks)
+        and @times_held(ranks) == (old self).times_held(ranks) + Int(region.has(ranks))
     }
   }
 
@@ -145,10 +156,11 @@ fn Search.try_corner(edit self, trail: Frozen<Trail>, region: Region) {
 fn Search.keep_open(edit self, trail: Frozen<Trail>, region: Region, conflict: Size?, serial: Int) {
   proved require leads_to(@group, trail, region),
     explains(@group, region, conflict),
+    @has_noted(conflict),
     @is_queue_sound()
   claim @is_queue_sound()
   claim every ranks: List<Size> {
-    if @group.is_valid(ranks) {
+    if @is_unrefuted(ranks) {
       @times_held(ranks) == (old self).times_held(ranks) + Int(region.has_untried(ranks))
     }
   }
@@ -162,7 +174,7 @@ fn cheapest_slot(group: Group, region: Region, conflict: Size?) -> Size? {
   proved require region.is_in(group), explains(group, region, conflict)
   claim if result is some(slot) { is_free(group, region, slot) }
   claim every ranks: List<Size> {
-    if group.is_valid(ranks) and region.has_untried(ranks) {
+    if gets_past(group, conflict, ranks) and region.has_untried(ranks) {
       result is some(slot) and group.exact_score(ranks) <= score_after(group, region, slot)
     }
   } by {
@@ -213,7 +225,7 @@ fn replay(trail: Frozen<Trail>, size: Size) -> Region {
   }
 }
 
-// Each valid combination has been found once, or else is waiting in one branch.
+// Each combination has been found once, or is waiting in one branch, or fails one of the conflicts.
 pub spec fn Search.is_sound(self) -> Bool {
   @has_found_the_best() and @is_queue_sound() and @holds_each_once()
 }
@@ -237,6 +249,17 @@ pub spec fn Search.has_found_the_best(self) -> Bool {
           is_among(@found[..index], ranks)
         }
       }
+  }
+}
+
+pub spec fn reject_everything(checks: [Check], group: Group) -> Bool {
+  every ranks: List<Size> {
+    if group.has(ranks) {
+      any link in group.links {
+        not group.satisfies(link, ranks)
+          and any check in checks { identical(check, link.constraint.check) }
+      }
+    }
   }
 }
 

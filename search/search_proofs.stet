@@ -4,8 +4,30 @@ part of search
 
 spec fn Search.holds_each_once(self) -> Bool {
   every ranks: List<Size> {
-    if @group.is_valid(ranks) { @times_held(ranks) == 1 }
+    if @is_unrefuted(ranks) { @times_held(ranks) == 1 }
   }
+}
+
+// It passes each link that has rejected a combination so far, as any valid combination does.
+spec fn Search.is_unrefuted(self, ranks: [Size]) -> Bool {
+  claim if @group.is_valid(ranks) { result }
+
+  @group.has(ranks) and every index, link in @group.links {
+    if @conflicts.has(index) { @group.satisfies(link, ranks) }
+  }
+}
+
+spec fn Search.has_noted(self, conflict: Size?) -> Bool {
+  if conflict is some(link) { @conflicts.has(link) } else { true }
+}
+
+spec fn gets_past(group: Group, conflict: Size?, ranks: [Size]) -> Bool {
+  group.has(ranks)
+    and if conflict is some(link) {
+      link < group.links.size and group.satisfies(group.links[link], ranks)
+    } else {
+      true
+    }
 }
 
 spec fn Search.times_held(self, ranks: [Size]) -> Int {
@@ -14,7 +36,8 @@ spec fn Search.times_held(self, ranks: [Size]) -> Int {
 }
 
 spec fn Search.is_queue_sound(self) -> Bool {
-  is_heap(@open.items(), is_before) and every branch in @open.items() { branch.is_sound(@group) }
+  is_heap(@open.items(), is_before)
+    and every branch in @open.items() { branch.is_sound(@group) and @has_noted(branch.conflict) }
 }
 
 // Nothing that's left in it scores more than its next combination.
@@ -102,7 +125,7 @@ spec fn score_after(group: Group, region: Region, slot: Int) -> Int {
 
 proof fn some_slot_has_to_advance(group: Group, region: Region, conflict: Size?, ranks: [Size]) {
   require region.is_in(group), explains(group, region, conflict)
-  require group.is_valid(ranks), region.has_untried(ranks)
+  require gets_past(group, conflict, ranks), region.has_untried(ranks)
   claim any slot in 0..ranks.size {
     could_help(group, conflict, slot)
       and is_free(group, region, slot)
@@ -113,7 +136,7 @@ proof fn some_slot_has_to_advance(group: Group, region: Region, conflict: Size?,
     groups.only_scope_matters(group, group.links[link], ranks, region.corner)
   }
 
-  // A valid combination has to differ from the corner at a slot that the failed check reads.
+  // To pass, a combination has to differ from the corner at a slot that the failed check reads.
   prove any slot in 0..ranks.size {
     could_help(group, conflict, slot) and ranks[slot] != region.corner[slot]
   }
