@@ -50,6 +50,7 @@ fn is_before(a: Branch, b: Branch) -> Bool {
 // Starts by trying the scanner's first choices.
 pub fn Search.new(take group: Group) -> Search {
   claim result.is_sound() and identical(result.group, old group) and result.steps == 0
+  claim Group.conflict.calls.size == 1
 
   trail = Frozen.of(Trail.whole)
   region = replay(trail, group.slots.size)
@@ -83,6 +84,7 @@ pub fn Search.failed_checks(self) -> List<Check> {
 pub fn Search.step(edit self) {
   proved require @is_sound()
   claim @is_sound() and identical(@group, old @group) and @steps == old @steps + 1
+  claim Group.conflict.calls.size == 1
 
   branch = @take_best_branch()
   spec before = branch.region
@@ -125,7 +127,7 @@ fn Search.take_best_branch(edit self) -> Branch {
 
 fn Search.try_corner(edit self, trail: Frozen<Trail>, region: Region) {
   proved require leads_to(@group, trail, region), @is_queue_sound()
-  claim @is_queue_sound()
+  claim @is_queue_sound() and Group.conflict.calls.size == 1
   claim if @group.is_valid(region.corner) {
     @found.size == old @found.size + 1
       and @found[..old @found.size] == old @found

@@ -103,10 +103,13 @@ pub fn run(take groups: List<Group>, work_limit: Int) -> List<Search> {
   claim result.sum(search => search.steps) <= max(work_limit, 0)
   claim result.sum(search => search.steps) >= work_limit or is_settled(result)
 
+  // The steps that are counted are the combinations that were tried, after each group's first.
+  claim Group.conflict.calls.size == result.size + result.sum(search => search.steps)
+
   var searches = List<Search>(), turns = Heap<Turn>()
   for index, group in take groups {
     invariant searches.size == index and searches.sum(search => search.steps) == 0
-    invariant is_queue_of(turns, searches, except: none)
+    invariant is_queue_of(turns, searches, except: none) and Group.conflict.calls.size == index
 
     search = Search(group)
     searches.push(search)
@@ -120,6 +123,7 @@ pub fn run(take groups: List<Group>, work_limit: Int) -> List<Search> {
     }
 
     invariant is_queue_of(turns, searches, except: none)
+    invariant Group.conflict.calls.size == searches.size + work
 
     index = take_turn(edit turns, searches) else break
     if not standing_of(searches[index]).is_open() { break }

@@ -236,6 +236,12 @@ fn expect_agreement(page: Page, margin: Int) -> List<Text> {
       expect report.work == work_limit and work_limit < enough_work
     }
 
+    // No work is done once the page is settled, so any less leaves it unsettled.
+    if report.work > 0 {
+      expect choose(form, scan, margin, report.work - 1).verdict is :out_of_work(_)
+        | :accepted(Choice { lead: :at_least(_), .. })
+    }
+
     Text(kind)
   })
 }
