@@ -2,7 +2,7 @@
 // own arithmetic for each format and check, and calls nothing of the package's.
 
 import random
-import readings { Check, Choice, Form, Obstacle, Position, Reading, Report, Scan, choose }
+import readings { Check, Choice, Form, Format, Obstacle, Position, Reading, Report, Scan, choose }
 import ./plain_rules { Rule, fits, is_odd, suits }
 import ./random_pages { Page, dense_page, large_page, varied_page }
 
@@ -41,6 +41,14 @@ fn is_valid(page: Page, texts: [Text]) -> Bool {
 
 fn names_of(page: Page, fields: [Int]) -> List<Text> { fields.map(at => page.fields[at].name) }
 
+fn fussy_is_odd(texts: [Text], formats: List<Format>) -> Bool {
+  for at, text in texts {
+    if not fits(formats[at], text) { panic("a custom check was given a text that doesn't fit") }
+  }
+
+  is_odd(texts)
+}
+
 fn check_of(page: Page, rule: Rule) -> Check {
   match rule {
     :check_digit(scheme, fields) => Check.check_digit(scheme, names_of(page, fields))
@@ -48,7 +56,11 @@ fn check_of(page: Page, rule: Rule) -> Check {
     :in_order(fields) => Check.in_order(names_of(page, fields))
     :sum(parts, total, minus) =>
       Check.sum(names_of(page, parts), page.fields[total].name, names_of(page, minus))
-    :odd(fields) => Check.custom("odd {fields}", names_of(page, fields), is_odd)
+    :odd(fields) => Check.custom(
+      "odd {fields}",
+      names_of(page, fields),
+      fussy_is_odd(_, fields.map(at => page.fields[at].format)),
+    )
   }
 }
 
