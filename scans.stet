@@ -33,22 +33,46 @@ ScanError is Shown {
 pub fn Scan.new() -> Scan { Scan { fields: Map() } }
 
 pub fn Scan.set(edit self, field: Str, take positions: List<List<Alternative>>) {
+  claim @fields.get(field) == old positions and @differs_only_in(old self, field)
+
   @fields[field] = positions
 }
 
 // Gives a field one alternative at each position, with a score of 0.
 pub fn Scan.set_text(edit self, field: Str, text: Str) {
-  @set(field, text.chars.map(char => certainly(char)))
+  claim @differs_only_in(old self, field)
+  claim @fields.get(field) is some(positions)
+    and positions.size == text.char_count()
+    and every index, char in text.chars.remaining() { is_certain(positions[index], char) }
+
+  @set(field, text.char_list().map(certainly))
 }
 
 // Adds an alternative to a position that the scan already has.
 pub fn Scan.offer(edit self, field: Str, index: Size, char: Char, score: Score) fails ScanError {
+  claim succeeds == ((old self).at(field, index) is not none)
+  claim if fails { @fields == old @fields } else { @differs_only_at(old self, field, index) }
+  claim if (old self).at(field, index) is some(earlier) {
+    @at(field, index) is some(now) and now == earlier + [Alternative { char, score }]
+  }
+
   edit alternatives = @at(field, index) else fail :unknown_position(Position { field, index })
   alternatives.push(Alternative { char, score })
 }
 
 // Records what a person saw, in place of all that the scanner offered there.
 pub fn Scan.confirm(edit self, position: Position, char: Char) fails ScanError {
+  claim succeeds == ((old self).at(position.field, position.index) is not none)
+  claim if fails {
+    @fields == old @fields
+  } else {
+    @differs_only_at(old self, position.field, position.index)
+  }
+
+  claim if succeeds {
+    @at(position.field, position.index) is some(now) and is_certain(now, char)
+  }
+
   edit alternatives = @at(position.field, position.index) else fail :unknown_position(position)
   alternatives = certainly(char)
 }
@@ -59,3 +83,21 @@ pub fn Scan.at(self, field: Str, index: Size) -> edit List<Alternative>? {
 }
 
 fn certainly(char: Char) -> List<Alternative> { [Alternative { char, score: 0 }] }
+
+spec fn is_certain(offered: [Alternative], char: Char) -> Bool {
+  offered is [only] and only.char == char and only.score == 0
+}
+
+spec fn Scan.differs_only_in(self, before: Scan, field: Str) -> Bool {
+  every other: Text {
+    other == field or @fields.get(other) == before.fields.get(other)
+  }
+}
+
+spec fn Scan.differs_only_at(self, before: Scan, field: Str, index: Size) -> Bool {
+  @differs_only_in(before, field)
+    and @fields.get(field) is some(now)
+    and before.fields.get(field) is some(earlier)
+    and now.size == earlier.size
+    and every other in 0..now.size { other == index or now[other] == earlier[other] }
+}
