@@ -57,6 +57,35 @@ test "running out of work isn't finding no valid reading" {
     })
 }
 
+test "a page that's known to have no valid reading says so, even with no work left" {
+  form = Form(
+    [Field("a", :digits), Field("b", :digits)],
+    [Check.range("a", low: "5"), Check.range("b", low: "5")],
+  )
+  var scan = Scan()
+  scan.set("a", [[Alternative('3', 0), Alternative('8', -1)]])
+  scan.set_text("b", "3")
+  expect choose(form, scan, margin: 0, work_limit: 0).verdict
+    == :no_valid_reading(Obstacle { fields: ["b"], checks: ["range of b"] })
+}
+
+test "two texts with the same value are rivals" {
+  var scan = Scan()
+  scan.set("a", [[Alternative(' ', 0), Alternative('0', -1)], [Alternative('5', 0)]])
+  expect choose(Form([Field("a", :decimal(0))]), scan, margin: 1).verdict is :too_close(_)
+}
+
+test "the highest and lowest scores add up exactly" {
+  (lowest, highest) = (-2_147_483_648, 2_147_483_647)
+  expect Score.of(lowest - 1) is none and Score.of(highest + 1) is none
+
+  var scan = Scan()
+  scan.set("a", List.filled(3, [Alternative('3', lowest), Alternative('8', highest)]))
+  expect choose(Form([Field("a", :digits)]), scan, margin: 0).verdict is :accepted(choice)
+    and choice.best.score == 3 * highest
+    and choice.lead == :exactly(highest - lowest)
+}
+
 test "without a runner-up, a record is accepted only as far as its rivals were ruled out" {
   :accepted(choice) =
     choose(bill(), doubtful_bill(), margin: 199, work_limit: 1).verdict else panic("not accepted")
@@ -154,4 +183,13 @@ test "likelihoods become scores that add" {
   expect score_of(1.0) == 0 and score_of(0.5) == -301 and score_of(100.0) == 2000
   expect score_of(1e-300) == -300_000
   expect score_of(each(0.0, -0.5, F64.infinity(), 0.0 / 0.0)) is none
+}
+
+test "a person can read what went wrong, and how sure an answer is" {
+  expect Check.sum(["a", "b"], total: "d", minus: ["c"]).name == "a + b - c = d"
+  expect "{Lead.at_least(5)}" == "a lead of at least 5"
+  expect "{ScanError.missing_field("tax")}" == "the scan lacks the field tax"
+  expect "{ScanError.unknown_position(Position { field: "tax", index: 0 })}"
+    == "the scan has no character 1 of tax"
+  expect "{FormError.bad_check("a <= b", :no_fields)}" == "the check \"a <= b\" names no fields"
 }

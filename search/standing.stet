@@ -256,7 +256,8 @@ spec fn group_leads_by(search: Search, lead: Lead) -> Bool {
 
 spec fn is_as_strong(standing: Standing, other: Standing) -> Bool {
   match other {
-    :impossible | :unsolved => true
+    :impossible => true
+    :unsolved => standing is not :impossible
     :solved(:unrivaled) => standing is :solved(:unrivaled)
     :solved(:exactly(least) | :at_least(least)) => standing is :solved(lead)
       and (lead is :unrivaled or (lead is :exactly(points) | :at_least(points) and points >= least))

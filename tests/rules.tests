@@ -56,9 +56,11 @@ const codes: List<(Scheme, Text)> = [
   (:isbn10, "080442957X"),
   (:iban, "NO93 8601 1117 947"),
   (:iban, "GB82WEST12345698765432"),
+  (:iban, "NL91ABNA0417164300"),
   (:icao, "ZE184226B<<<<<1"),
   (:icao, "<<"),
   (:weighted(Weighting { weights: [-1, 2, 5], modulus: 7 }), "1128"),
+  (:weighted(Weighting { weights: [1], modulus: 2 }), "1012"),
 ]
 
 test "a scheme passes just what its plain version does" (seed: u64) {
