@@ -99,6 +99,6 @@ pub proof fn same_chars_same_text(a: Str, b: Str) {
   utf8_back(a, b)
 }
 
-pub proof fn code_points_of(text: Str) {
+proof fn code_points_of(text: Str) {
   claim chars_of(text).map(char => Int(u32(char))) == utf8_chars(text)
 }

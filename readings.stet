@@ -184,9 +184,7 @@ pub fn choose(
     return Report { verdict: :no_valid_reading(obstacle), inspect: unreadable.position, work: 0 }
   }
 
-  spec groups = parts
   searches = standing.run(parts, work_limit)
-  prove identical(groups_of(searches), groups)
   Report {
     verdict: judge(form, page, searches, margin),
     inspect: if standing.weakest(searches) is some(index) {

@@ -16,6 +16,7 @@ proof fn a_hopeless_position_leaves_no_record(
   claim obstacle.rules_out_all(form, page)
   claim every record: Record { not is_valid(form, page, record) }
 
+  // Whichever character a record has at that position, its field doesn't fit.
   prove every index in 0..form.fields.size {
     every record: Record {
       if slots.is_hopeless(form, page, index, position.index) and is_on(page, record) {
@@ -24,12 +25,6 @@ proof fn a_hopeless_position_leaves_no_record(
     }
   } by {
     if form.accepts(record) { forms.accepted_fields_fit(form, record, index) }
-    prove pages.is_field_on(page, record, index)
-    prove not form.fields[index].format.admits(
-      pages.char_in(record, index, position.index),
-      position.index,
-      page[index].size,
-    )
   }
 }
 
@@ -44,6 +39,7 @@ proof fn a_group_stops_the_page(
   require reject_everything(failed, group), every check in failed { obstacle.names(check) }
   claim obstacle.rules_out_all(form, page)
 
+  // A record that got past the obstacle would be a combination that got past the failed checks.
   prove every record: Record {
     every link in group.links {
       if is_on(page, record)
@@ -59,10 +55,10 @@ proof fn a_group_stops_the_page(
     prove every at, field in link.constraint.fields {
       translation.spells_field(group, ranks, record, field)
     } by {
-      prove obstacle.fields.has(link.constraint.check.fields[at])
       translation.a_fitting_field_is_kept(group, form, page, record, field)
     }
 
+    // The link reads the record's own texts.
     translation.a_link_judges_as_its_constraint(group, link, ranks, record)
   }
 
@@ -110,7 +106,10 @@ proof fn the_best_leads_every_record(
   } by {
     picks = picks_of(groups, other)
     a_valid_record_has_valid_picks(form, page, searches, other)
+
+    // Another record has another combination in some group.
     if are_the_best(searches, picks) {
+      // These are the picks that spell the best record.
       prove picks == best_picks
       translation.same_picks_same_record(groups, form, page, picks, other, best.fields.values())
     }
@@ -141,27 +140,11 @@ proof fn the_runner_up_differs(
 
   found = searches[index].found
   runner_up_differs(searches[index])
-  prove translation.spells(groups[index], found[0].ranks, best.fields.values())
-  prove translation.spells(groups[index], found[1].ranks, rival.fields.values())
   prove every at, slot in groups[index].slots {
     found[0].ranks[at] == found[1].ranks[at] or tells_apart(slot.position, best, rival)
   } by {
     a_reading_shows_a_slot(form, page, groups[index], found[0].ranks, best, at)
     a_reading_shows_a_slot(form, page, groups[index], found[1].ranks, rival, at)
-  }
-
-  prove every at in 0..groups[index].slots.size {
-    if best.fields.values() == rival.fields.values() { found[0].ranks[at] == found[1].ranks[at] }
-  } by {
-    translation.slot_is_spelled(groups[index], form, page, found[0].ranks, best.fields.values(), at)
-    translation.slot_is_spelled(
-      groups[index],
-      form,
-      page,
-      found[1].ranks,
-      rival.fields.values(),
-      at,
-    )
   }
 }
 
@@ -188,7 +171,4 @@ proof fn a_reading_shows_a_slot(
   claim reading.char_at(slot.position) == slot.options[ranks[at]].char
 
   translation.slot_is_spelled(group, form, page, ranks, reading.fields.values(), at)
-  prove reading.fields.keys()[slot.field] == slot.position.field
-  prove reading.fields.get(slot.position.field) == reading.fields.values()[slot.field]
-  prove pages.is_field_on(page, reading.fields.values(), slot.field)
 }

@@ -5,7 +5,7 @@ import ./rules/forms { Form }
 import ./scans { Position }
 import ./search/groups { Group }
 import ./search/search { Search }
-import ./search/splitting { is_in_one_group, is_part_of, is_split_of }
+import ./search/splitting { is_in_one_group, is_split_of }
 import ./search/standing { groups_of }
 import ./search/translation {
   Picks, all_spell, are_valid_for, score_of_pick, score_of_picks, spells_field,
@@ -79,11 +79,11 @@ fn record_of(form: Form, page: Page, searches: [Search], second_in: Size?) -> Re
   proof chosen_scores(searches, second_in)
   var texts = List.filled(form.fields.size, Text(""))
   for index, search in searches {
-    invariant texts.size == page.size
     invariant every at in 0..index {
       every field, _ in groups[at].spans { spells_field(groups[at], picks[at], texts, field) }
     }
 
+    // This group overwrites no field of an earlier one.
     prove every at in 0..index {
       every field, _ in groups[at].spans { not search.group.spans.has(field) }
     } by {

@@ -98,9 +98,7 @@ pub fn Form.passes(self, texts: [Text]) -> Bool {
 fn Constraint.passes_in(self, texts: [Text]) -> Bool {
   claim result == @holds_of(texts)
 
-  own = @fields.map(field => texts[field])
-  proof verdict_of(self, texts, own)
-  @passes(own)
+  @passes(@fields.map(field => texts[field]))
 }
 
 // Claims are written in these terms, which are false where a custom check would panic.
@@ -134,18 +132,7 @@ pub spec fn Constraint.is_looked_up_in(self, fields: [Field]) -> Bool {
   }
 }
 
-pub proof fn verdict_of(constraint: Constraint, texts: [Text], own: [Text]) {
-  require constraint.reads(texts, own)
-  claim constraint.holds_of(texts) == constraint.accepts(own)
-
-  prove every other: List<Text> {
-    if constraint.reads(texts, other) { other == own }
-  }
-}
-
 pub proof fn accepted_fields_fit(form: Form, texts: [Text], index: Size) {
   require form.accepts(texts), index < texts.size
   claim form.fields[index].format.accepts(texts[index])
-
-  prove form.constraints[index].holds_of(texts)
 }

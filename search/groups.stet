@@ -3,7 +3,7 @@
 // A combination is written as `ranks`: for each of a group's slots, the index of one of its
 // options.
 
-import ../pages { chars_of, code_points_of, same_chars_same_text }
+import ../pages { chars_of, same_chars_same_text }
 import ../rules/forms { Constraint }
 import ../scans { Alternative }
 import ./slots { Slot }
@@ -63,12 +63,7 @@ pub fn Group.text(self, span: Span, ranks: [Size]) -> Text {
   for slot in span.start..span.end {
     invariant chars_of(text) == range_list(span.start, slot).map(at => @option_at(at, ranks).char)
 
-    spec before = text
     text.push_char(@char(slot, ranks))
-    proof {
-      code_points_of(before)
-      code_points_of(text)
-    }
   }
 
   text

@@ -73,10 +73,6 @@ pub fn Search.failed_checks(self) -> List<Check> {
     reject_everything(result, @group)
   }
 
-  prove if @is_sound() and @found.is_empty() and @ceiling() is none {
-    every ranks: List<Size> { not @is_unrefuted(ranks) }
-  }
-
   @conflicts.map(link => @group.links[link].constraint.check)
 }
 

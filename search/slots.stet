@@ -30,10 +30,6 @@ pub fn slots_of(form: Form, page: Page, field: Size) -> List<Slot> fails Unreada
   (name, format) = (form.fields[field].name, form.fields[field].format)
   var slots = List<Slot>()
   for index, offered in page[field] {
-    invariant slots.size == index and every at, slot in slots {
-      slot.field == field and slot.position.index == at and slot.is_true_to(form, page)
-    }
-
     position = Position { field: name, index }
     options = options_among(offered, format, index, page[field].size)
     if options.is_empty() { fail Unreadable { position } }

@@ -40,9 +40,7 @@ pub fn split(form: Form, page: Page) -> List<Group> fails Unreadable {
   }
 
   add_links(edit groups, form, homes)
-  prove every field in 0..page.size { is_in_one_group(field, groups) } by {
-    prove every at, group in groups { group.spans.has(field) == (at == homes[field]) }
-  }
+  prove every field in 0..page.size { is_in_one_group(field, groups) }
 
   groups
 }
@@ -77,18 +75,13 @@ fn add_field(edit group: Group, form: Form, page: Page, field: Size) fails Unrea
 
   spec before = group
   start = group.slots.size
-  added = slots_of(form, page, field)
-  spec own = added
-  group.slots.append(added)
+  group.slots.append(slots_of(form, page, field))
   group.spans[field] = Span { start, end: group.slots.size }
 
   prove every record: Record {
     slots_score(group.slots, page, record) == fields_score(group.spans, page, record)
   } by {
-    a_field_scores_what_its_slots_do(own, page, field, record)
     a_new_span_adds_its_field(before.spans, group.spans, page, field, record)
-    prove slots_score(group.slots, page, record)
-      == slots_score(before.slots, page, record) + slots_score(own, page, record)
   }
 }
 
@@ -98,7 +91,6 @@ fn add_links(edit groups: List<Group>, form: Form, homes: [Size]) {
   claim every constraint in constraints_of(form) { is_heeded(constraint, groups) }
 
   for done, constraint in constraints_of(form) {
-    invariant have_the_same_fields(groups, old groups) and have_true_links(groups, form)
     invariant every earlier in constraints_of(form)[..done] { is_heeded(earlier, groups) }
 
     edit group = groups[homes[constraint.fields[0]]]
@@ -107,12 +99,7 @@ fn add_links(edit groups: List<Group>, form: Form, homes: [Size]) {
 
   // The fewer slots a failed check reads, the more combinations it rules out, so those go first.
   // The sort is stable, which keeps a field's format ahead of every check on that field.
-  for at in 0..groups.size {
-    invariant have_the_same_fields(groups, old groups) and have_true_links(groups, form)
-    invariant every constraint in constraints_of(form) { is_heeded(constraint, groups) }
-
-    groups[at].links.sort_by(link => link.scope.size)
-  }
+  for edit group in groups { group.links.sort_by(link => link.scope.size) }
 }
 
 // Each field is in just one group, with all of its positions, and each of the form's constraints is

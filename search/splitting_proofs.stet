@@ -14,12 +14,6 @@ spec fn have_true_links(groups: [Group], form: Form) -> Bool {
   }
 }
 
-proof fn a_field_scores_what_its_slots_do(slots: [Slot], page: Page, field: Size, record: Record) {
-  require field < page.size, slots.size == page[field].size
-  require every index, slot in slots { slot.field == field and slot.position.index == index }
-  claim slots_score(slots, page, record) == field_score(page, record, field)
-}
-
 proof fn a_new_span_adds_its_field(
   before: Map<Size, Span>,
   after: Map<Size, Span>,

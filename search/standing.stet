@@ -122,8 +122,8 @@ pub fn run(take groups: List<Group>, work_limit: Int) -> List<Search> {
       search.is_sound() and identical(search.group, (old groups)[at])
     }
 
+    // This is why the search whose turn it is stands for the whole page.
     invariant is_queue_of(turns, searches, except: none)
-    invariant Group.conflict.calls.size == searches.size + work
 
     index = take_turn(edit turns, searches) else break
     if not standing_of(searches[index]).is_open() { break }

@@ -5,11 +5,9 @@ import ../pages {
   Page, Record, char_in, chars_of, field_score, is_field_on, is_on, is_valid, offers,
   same_chars_same_text, score_on,
 }
-import ../rules/forms { Form, constraints_of }
+import ../rules/forms { Form }
 import ./groups { Group, Link, verdict_on_spelling }
-import ./splitting {
-  fields_score, is_in_one_group, is_heeded, is_part_of, is_split_of, share, slots_score,
-}
+import ./splitting { fields_score, is_in_one_group, is_part_of, is_split_of, share, slots_score }
 
 // A combination for each group.
 pub type Picks = List<List<Size>>
@@ -104,10 +102,6 @@ pub proof fn what_is_found_is_valid(
   } by {
     a_link_judges_as_its_constraint(group, link, picks[at], record)
   }
-
-  prove every constraint in constraints_of(form) { constraint.holds_of(record) } by {
-    prove is_heeded(constraint, groups)
-  }
 }
 
 // The groups' scores add up to the record's.
@@ -121,14 +115,13 @@ pub proof fn scores_add_up(groups: [Group], form: Form, page: Page, picks: Picks
     a_group_scores_its_fields(groups[at], form, page, picks[at], record)
   }
 
-  prove score_of_picks(groups, picks)
-    == groups.sum(group => fields_score(group.spans, page, record))
   prove every field in 0..page.size {
     field_score(page, record, field) == groups.sum(group => share(group.spans, page, record, field))
   } by {
     a_field_is_counted_once(groups, page, record, field)
   }
 
+  // In a table of each field's share of each group, the rows add up to what the columns do.
   sum_by_rows_or_columns(
     groups,
     range_list(0, page.size),
@@ -171,8 +164,6 @@ pub proof fn slot_is_spelled(
   spec slot = group.slots[at]
   claim slot.is_true_to(form, page)
   claim slot.options[ranks[at]].char == char_in(record, slot.field, slot.position.index)
-
-  prove spells_field(group, ranks, record, slot.field)
 }
 
 proof fn a_group_has_a_valid_record(group: Group, form: Form, page: Page, record: Record) {
@@ -182,11 +173,11 @@ proof fn a_group_has_a_valid_record(group: Group, form: Form, page: Page, record
   prove every field, _ in group.spans {
     spells_field(group, ranks_of(group, record), record, field)
   } by {
-    prove field < page.size
     forms.accepted_fields_fit(form, record, field)
     a_fitting_field_is_kept(group, form, page, record, field)
   }
 
+  // So each link reads the record's own texts, which pass.
   prove every link in group.links { group.satisfies(link, ranks_of(group, record)) } by {
     a_link_judges_as_its_constraint(group, link, ranks_of(group, record), record)
   }
@@ -208,12 +199,6 @@ pub proof fn a_fitting_field_is_kept(
   prove span.end == span.start + page[field].size
   prove every index in 0..page[field].size {
     group.option_at(span.start + index, ranks).char == char_in(record, field, index)
-  } by {
-    slot = group.slots[span.start + index]
-    prove slot.field == field and slot.position.index == index and slot.is_true_to(form, page)
-    prove form.fields[field].format.admits(char_in(record, field, index), index, page[field].size)
-    prove offers(page[field][index], char_in(record, field, index))
-    prove offers(slot.options, char_in(record, field, index))
   }
 }
 
@@ -227,17 +212,6 @@ proof fn what_is_spelled_was_offered(
 ) {
   require is_part_of(group, form, page), spells(group, ranks, record), group.spans.has(field)
   claim is_field_on(page, record, field)
-
-  span = group.spans[field]
-  prove spells_field(group, ranks, record, field)
-  prove field < page.size and span.end == span.start + page[field].size
-  prove every index in 0..page[field].size {
-    offers(page[field][index], char_in(record, field, index))
-  } by {
-    slot = group.slots[span.start + index]
-    prove slot.field == field and slot.position.index == index
-    slot_is_spelled(group, form, page, ranks, record, span.start + index)
-  }
 }
 
 pub proof fn a_link_judges_as_its_constraint(
@@ -251,7 +225,6 @@ pub proof fn a_link_judges_as_its_constraint(
   claim group.satisfies(link, ranks) == link.constraint.holds_of(record)
 
   own = link.constraint.fields.map(field => record.get(field) else "")
-  forms.verdict_of(link.constraint, record, own)
   verdict_on_spelling(group, link, ranks, own)
 }
 
@@ -278,8 +251,4 @@ proof fn a_field_is_counted_once(groups: [Group], page: Page, record: Record, fi
   require field < page.size <= 1 << 48, is_in_one_group(field, groups)
   claim field_score(page, record, field)
     == groups.sum(group => share(group.spans, page, record, field))
-
-  if groups.find_where(group => group.spans.has(field)) is some(home) {
-    sum_differs_at(groups, home, group => share(group.spans, page, record, field), _ => 0)
-  }
 }
