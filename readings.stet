@@ -258,7 +258,14 @@ fn judge(form: Form, page: Page, searches: [Search], margin: Margin) -> Verdict 
 
   proof {
     if weakest is some(index) { records.second_choice_costs_its_gap(searches, index) }
-    the_best_leads_every_record(form, page, searches, best, lead)
+    prove every other: Record {
+      if is_valid(form, page, other) and other != best.fields.values() {
+        lead.allows_rival(best.score - score_on(page, other))
+      }
+    } by {
+      the_best_leads(form, page, searches, best, lead, other)
+    }
+
     if runner_up is some(rival) and weakest is some(index) {
       the_runner_up_differs(form, page, searches, index, best, rival)
     }

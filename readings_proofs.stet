@@ -83,12 +83,13 @@ proof fn a_valid_record_has_valid_picks(
   translation.a_valid_record_is_searched(groups_of(searches), form, page, record)
 }
 
-proof fn the_best_leads_every_record(
+proof fn the_best_leads(
   form: Form,
   page: Page,
   searches: [Search],
   best: Reading,
   lead: Lead,
+  other: Record,
 ) {
   spec groups = groups_of(searches)
   spec best_picks = chosen_picks(searches, none)
@@ -98,25 +99,24 @@ proof fn the_best_leads_every_record(
     leads_by(searches, lead)
   require best.is_true_to(form, page), best.score == records.total_score(searches, none)
   require all_spell(groups, best_picks, best.fields.values())
+  require is_valid(form, page, other), other != best.fields.values()
+  require searches.size <= 1 << 48  // The proof is much slower if it has to work this out.
 
-  claim every other: Record {
-    if is_valid(form, page, other) and other != best.fields.values() {
-      lead.allows_rival(best.score - score_on(page, other))
-    }
-  } by {
-    picks = picks_of(groups, other)
-    a_valid_record_has_valid_picks(form, page, searches, other)
+  claim lead.allows_rival(best.score - score_on(page, other))
 
-    // Another record has another combination in some group.
+  picks = picks_of(groups, other)
+  a_valid_record_has_valid_picks(form, page, searches, other)
+
+  // Another record has another combination in some group.
+  prove not are_the_best(searches, picks) by {
     if are_the_best(searches, picks) {
-      // These are the picks that spell the best record.
       prove picks == best_picks
       translation.same_picks_same_record(groups, form, page, picks, other, best.fields.values())
     }
-
-    translation.scores_add_up(groups, form, page, picks, other)
-    records.shortfall_is_the_difference(searches, picks)
   }
+
+  translation.scores_add_up(groups, form, page, picks, other)
+  records.shortfall_is_the_difference(searches, picks)
 }
 
 proof fn the_runner_up_differs(
