@@ -14,6 +14,8 @@
 5. I'm told that there's no valid reading only when there is none. Running out of work is a different answer.
 6. The search never does more work than I allowed.
 7. When there's a runner-up, looking at the position that I'm pointed to rules out it or the best record.
+8. The checks that I'm told stand in the way really can't all pass.
+9. My own check is never given a text that doesn't fit its field's format.
 
 ## Other rules that a user would notice
 - Every check digit scheme but `:icao` skips spaces and hyphens. Letters have to be capitals, and a code of fewer than two characters never passes.
