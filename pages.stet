@@ -87,11 +87,14 @@ pub spec fn char_in(record: Record, field: Int, index: Int) -> Char {
 
 pub spec fn chars_of(text: Str) -> [Char] {
   opaque
-  text.chars.remaining()
+  if is_a_text(text) { text.chars.remaining() } else { [] }
 }
 
+// Any text that a program can hold is one.
+pub spec fn is_a_text(text: [u8]) -> Bool { text.size <= Size.max_items() and is_utf8(text) }
+
 pub proof fn same_chars_same_text(a: Str, b: Str) {
-  require chars_of(a) == chars_of(b)
+  require is_a_text(a), is_a_text(b), chars_of(a) == chars_of(b)
   claim a == b
 
   code_points_of(a)
@@ -100,5 +103,6 @@ pub proof fn same_chars_same_text(a: Str, b: Str) {
 }
 
 proof fn code_points_of(text: Str) {
+  require is_a_text(text)
   claim chars_of(text).map(char => Int(u32(char))) == utf8_chars(text)
 }

@@ -197,24 +197,35 @@ pub fn choose(
 }
 
 fn judge(form: Form, page: Page, searches: [Search], margin: Margin) -> Verdict {
-  proved require are_searches_of(searches, form, page)
-  claim if result is :accepted(choice) | :too_close(choice) | :out_of_work(some(choice)) {
-    leads_by(searches, choice.lead) and choice.is_consistent()
+  // This isn't a `proved require`, which every program that imports the package would have to
+  // prove.
+  spec are_true = are_searches_of(searches, form, page)
+  claim if result.choice() is some(choice) { choice.is_consistent() }
+  claim if are_true and result.choice() is some(choice) {
+    leads_by(searches, choice.lead) and choice.is_true_to(form, page)
   }
 
   // A record is never accepted while another valid one is within the margin.
+  claim if result is :accepted(choice) { choice.lead.clears(margin) }
   claim every picks: Picks {
-    if result is :accepted(_) and are_valid(searches, picks) {
+    if are_true and result is :accepted(_) and are_valid(searches, picks) {
       are_the_best(searches, picks) or shortfall(searches, picks) > margin
     }
   }
 
-  claim if result is :no_valid_reading(_) {
-    every picks: Picks { not are_valid(searches, picks) }
+  claim if are_true and result.choice() is some(choice) and choice.runner_up is some(rival) {
+    standing.weakest(searches) is some(index)
+      and differ_as_found(searches[index], choice.best, rival)
   }
 
-  claim if result is :accepted(choice) | :too_close(choice) | :out_of_work(some(choice)) {
-    choice.is_true_to(form, page)
+  claim if are_true and result is :no_valid_reading(obstacle) {
+    obstacle.rules_out_all(form, page) and every picks: Picks { not are_valid(searches, picks) }
+  }
+
+  claim every record: Record {
+    if are_true and is_valid(form, page, record) { result is not :no_valid_reading(_) }
+  } by {
+    a_valid_record_has_valid_picks(form, page, searches, record)
   }
 
   claim if result is :no_valid_reading(_) {
@@ -222,19 +233,7 @@ fn judge(form: Form, page: Page, searches: [Search], margin: Margin) -> Verdict 
       and standing.standing_of(searches[index]) is :impossible
   }
 
-  claim if result.choice() is some(choice) and choice.runner_up is some(rival) {
-    standing.weakest(searches) is some(index)
-      and differ_as_found(searches[index], choice.best, rival)
-  }
-
-  claim if result is :no_valid_reading(obstacle) { obstacle.rules_out_all(form, page) }
-  claim if result is :accepted(choice) { choice.lead.clears(margin) }
   claim if standing.is_settled(searches) { not result.is_unfinished() }
-  claim every record: Record {
-    if is_valid(form, page, record) { result is not :no_valid_reading(_) }
-  } by {
-    a_valid_record_has_valid_picks(form, page, searches, record)
-  }
 
   weakest = standing.weakest(searches)
   lead = match standing.standing_of_page(searches) {
@@ -242,7 +241,10 @@ fn judge(form: Form, page: Page, searches: [Search], margin: Margin) -> Verdict 
       search = searches[weakest else panic("a page without fields is never impossible")]
       failed = search.failed_checks()
       obstacle = obstacle_of(failed)
-      proof a_group_stops_the_page(form, page, search.group, failed, obstacle)
+      proof if are_true {
+        a_group_stops_the_page(form, page, search.group, failed, obstacle)
+      }
+
       return :no_valid_reading(obstacle)
     }
     :unsolved => return :out_of_work(none)
@@ -256,8 +258,8 @@ fn judge(form: Form, page: Page, searches: [Search], margin: Margin) -> Verdict 
     none
   }
 
-  proof {
-    if weakest is some(index) { records.second_choice_costs_its_gap(searches, index) }
+  proof if weakest is some(index) { records.second_choice_costs_its_gap(searches, index) }
+  proof if are_true {
     prove every other: Record {
       if is_valid(form, page, other) and other != best.fields.values() {
         lead.allows_rival(best.score - score_on(page, other))

@@ -36,10 +36,12 @@ pub spec fn Reading.char_at(self, position: Position) -> Char? {
 
 // Takes the best combination of each group, or the second best of the one at `second_in`.
 pub fn assemble(form: Form, page: Page, searches: [Search], second_in: Size? = none) -> Reading {
-  proved require are_searches_of(searches, form, page), has_choices(searches, second_in)
-  claim result.is_true_to(form, page)
+  spec are_true = are_searches_of(searches, form, page) and has_choices(searches, second_in)
   claim result.score == total_score(searches, second_in)
-  claim all_spell(groups_of(searches), chosen_picks(searches, second_in), result.fields.values())
+  claim if are_true {
+    result.is_true_to(form, page)
+      and all_spell(groups_of(searches), chosen_picks(searches, second_in), result.fields.values())
+  }
 
   texts = record_of(form, page, searches, second_in)
 
@@ -51,7 +53,7 @@ pub fn assemble(form: Form, page: Page, searches: [Search], second_in: Size? = n
   var score = 0
   for index, search in searches { score += search.found[choice_in(index, second_in)].score }
   prove score == total_score(searches, second_in)
-  proof {
+  proof if are_true {
     chosen_scores(searches, second_in)
     translation.scores_add_up(
       groups_of(searches),
@@ -70,31 +72,39 @@ fn choice_in(index: Int, second_in: Size?) -> Size {
 }
 
 fn record_of(form: Form, page: Page, searches: [Search], second_in: Size?) -> Record {
-  proved require are_searches_of(searches, form, page), has_choices(searches, second_in)
-
+  spec are_true = are_searches_of(searches, form, page) and has_choices(searches, second_in)
   spec groups = groups_of(searches)
   spec picks = chosen_picks(searches, second_in)
-  claim all_spell(groups, picks, result) and is_valid(form, page, result)
+  claim if are_true {
+    all_spell(groups, picks, result) and is_valid(form, page, result)
+  }
 
-  proof chosen_scores(searches, second_in)
+  proof if are_true { chosen_scores(searches, second_in) }
   var texts = List.filled(form.fields.size, Text(""))
   for index, search in searches {
-    invariant every at in 0..index {
-      every field, _ in groups[at].spans { spells_field(groups[at], picks[at], texts, field) }
+    invariant if are_true {
+      every at in 0..index {
+        every field, _ in groups[at].spans { spells_field(groups[at], picks[at], texts, field) }
+      }
     }
 
     // This group overwrites no field of an earlier one.
-    prove every at in 0..index {
-      every field, _ in groups[at].spans { not search.group.spans.has(field) }
-    } by {
-      prove field < page.size
-      prove is_in_one_group(field, groups)
+    proof if are_true {
+      prove every at in 0..index {
+        every field, _ in groups[at].spans { not search.group.spans.has(field) }
+      } by {
+        prove field < page.size
+        prove is_in_one_group(field, groups)
+      }
     }
 
     write_fields(edit texts, search.group, search.found[choice_in(index, second_in)].ranks)
   }
 
-  proof translation.what_is_found_is_valid(groups, form, page, picks, texts)
+  proof if are_true {
+    translation.what_is_found_is_valid(groups, form, page, picks, texts)
+  }
+
   texts
 }
 
@@ -109,7 +119,7 @@ fn write_fields(edit texts: Record, group: Group, ranks: [Size]) {
 }
 
 fn named(form: Form, texts: Record) -> Map<Text, Text> {
-  proved require texts.size == form.fields.size
+  require texts.size == form.fields.size
   claim result.keys() == form.fields.map(field => field.name) and result.values() == texts
 
   var fields = Map<Text, Text>()

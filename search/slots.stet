@@ -16,7 +16,7 @@ pub data Slot { field: Size, position: Position, options: List<Alternative> }
 pub data Unreadable { position: Position }
 
 pub fn slots_of(form: Form, page: Page, field: Size) -> List<Slot> fails Unreadable {
-  proved require field < page.size == form.fields.size
+  require field < page.size == form.fields.size
   claim if succeeds {
     result.size == page[field].size and every index, slot in result {
       slot.field == field and slot.position.index == index and slot.is_true_to(form, page)
@@ -45,7 +45,7 @@ fn options_among(
   index: Size,
   width: Size,
 ) -> List<Alternative> {
-  proved require index < width <= 1 << 48
+  require index < width <= 1 << 48
   claim are_options_among(result, offered, format, index, width)
 
   ranked(offered.filter(each => format.allows(each.char, index, width)))

@@ -10,7 +10,7 @@ import ./groups { Group, Link, Span }
 import ./slots { Slot, Unreadable, is_hopeless, slots_of }
 
 pub fn split(form: Form, page: Page) -> List<Group> fails Unreadable {
-  proved require page.size == form.fields.size
+  require page.size == form.fields.size
   claim if succeeds { is_split_of(result, form, page) }
   claim if fails Unreadable { position } {
     any index, field in form.fields {
@@ -59,11 +59,12 @@ fn group_indexes(form: Form) -> List<Size> {
 }
 
 fn add_field(edit group: Group, form: Form, page: Page, field: Size) fails Unreadable {
-  proved require field < page.size == form.fields.size,
-    not group.spans.has(field),
-    is_layout(group.slots, group.spans, form, page)
+  require field < page.size == form.fields.size
+
+  spec was_laid_out =
+    is_layout((old group).slots, (old group).spans, form, page) and not (old group).spans.has(field)
   claim identical(group.links, old group.links)
-  claim if succeeds {
+  claim if succeeds and was_laid_out {
     is_layout(group.slots, group.spans, form, page) and every other: Size {
       group.spans.has(other) == (other == field or (old group).spans.has(other))
     }
@@ -79,14 +80,16 @@ fn add_field(edit group: Group, form: Form, page: Page, field: Size) fails Unrea
   group.spans[field] = Span { start, end: group.slots.size }
 
   prove every record: Record {
-    slots_score(group.slots, page, record) == fields_score(group.spans, page, record)
+    if was_laid_out {
+      slots_score(group.slots, page, record) == fields_score(group.spans, page, record)
+    }
   } by {
     a_new_span_adds_its_field(before.spans, group.spans, page, field, record)
   }
 }
 
 fn add_links(edit groups: List<Group>, form: Form, homes: [Size]) {
-  proved require every group in groups { group.links.is_empty() }
+  require every group in groups { group.links.is_empty() }
   claim have_the_same_fields(groups, old groups) and have_true_links(groups, form)
   claim every constraint in constraints_of(form) { is_heeded(constraint, groups) }
 

@@ -81,13 +81,13 @@ pub fn weakest(searches: [Search]) -> Size? {
 }
 
 pub fn standing_of_page(searches: [Search]) -> Standing {
-  proved require every search in searches { search.is_sound() }
-  claim if result is :impossible {
+  spec are_sound = every search in searches { search.is_sound() }
+  claim if are_sound and result is :impossible {
     every picks: Picks { not are_valid(searches, picks) }
   }
 
-  claim if result is :solved(lead) { leads_by(searches, lead) } by {
-    if result is :solved(lead) { a_page_leads_as_its_groups_do(searches, lead) }
+  claim if are_sound and result is :solved(lead) { leads_by(searches, lead) } by {
+    if are_sound and result is :solved(lead) { a_page_leads_as_its_groups_do(searches, lead) }
   }
 
   claim if is_settled(searches) { not result.is_open() }
