@@ -179,6 +179,20 @@ test "with no valid reading, a position is named only if nothing offered there f
   expect choose(bill(), scan, margin: 0).inspect == Position { field: "tax", index: 3 }
 }
 
+test "a field of the wrong length has to be retyped, so no position is named" {
+  (format, text) = each(
+    (Format.date("DD/MM/YYYY"), "1/01/2027"),
+    (Format.pattern("AA-9999"), "AB-12345"),
+    (Format.one_of(["EUR", "USD"]), "EU"),
+  )
+
+  var scan = Scan()
+  scan.set_text("a", text)
+  report = choose(Form([Field("a", format)]), scan, margin: 0)
+  expect report.verdict == :no_valid_reading(Obstacle { fields: ["a"], checks: ["format of a"] })
+  expect report.inspect is none
+}
+
 test "likelihoods become scores that add" {
   expect score_of(1.0) == 0 and score_of(0.5) == -301 and score_of(100.0) == 2000
   expect score_of(1e-300) == -300_000
