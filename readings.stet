@@ -167,13 +167,16 @@ pub fn choose(
     result.inspect is some(position) and tells_apart(position, choice.best, rival)
   }
 
-  // With no valid reading, a position is named only if nothing that was offered there suits it.
+  // With no valid reading, a position is named only if nothing that was offered there suits it, and
+  // some character that a person might see there would.
   claim if succeeds
       and result.verdict is :no_valid_reading(_)
       and result.inspect is some(position)
       and page_of(form, scan) returns page {
     any index, field in form.fields {
-      position.field == field.name and slots.is_hopeless(form, page, index, position.index)
+      position.field == field.name
+        and slots.is_hopeless(form, page, index, position.index)
+        and field.format.admits_something(position.index, page[index].size)
     }
   }
 

@@ -156,6 +156,10 @@ pub spec fn Format.admits(self, char: Char, index: Int, width: Int) -> Bool {
     and @allows(char, index, width)
 }
 
+pub spec fn Format.admits_something(self, index: Int, width: Int) -> Bool {
+  any char: Char { @admits(char, index, width) }
+}
+
 // The search would leave out none of the text's characters.
 pub spec fn Format.admits_all_of(self, text: Str) -> Bool {
   chars = text.chars.remaining()

@@ -156,12 +156,31 @@ fn chars_of(reading: Reading) -> List<List<Char>> {
   reading.fields.map((_, text) => text.char_list())
 }
 
-fn expect_right_position(report: Report, page: Page) {
-  is_hopeless = page.indexes().any(field => {
-    List.filled_by(page.offered[field].size, at => scores_at(page, field, at).size).has(0)
-  })
+// Whether the field has a position where nothing that was offered suits its format.
+fn is_hopeless(page: Page, field: Int) -> Bool {
+  List.filled_by(page.offered[field].size, at => scores_at(page, field, at).size).has(0)
+}
 
-  if report.verdict is :no_valid_reading(_) { expect (report.inspect is not none) == is_hopeless }
+// Whether a person could type something at each of the field's positions that suits its format.
+// Any format on these pages that takes some character takes one of Latin-1's.
+fn could_be_typed_over(page: Page, field: Int) -> Bool {
+  width = page.offered[field].size
+  keyboard = List.filled_by(256, code => Char(u8(code)))
+  List
+    .filled_by(width, at => keyboard.any(char => suits(page.fields[field].format, char, at, width)))
+    .all(is_possible => is_possible)
+}
+
+fn expect_right_position(report: Report, page: Page) {
+  if report.verdict is :no_valid_reading(obstacle) {
+    hopeless = page.indexes().filter(field => is_hopeless(page, field))
+    blamed = hopeless.filter(field => obstacle.fields.has(page.fields[field].name))
+    expect blamed.is_empty() == hopeless.is_empty()
+    expect report.inspect?.field
+      == blamed
+        .first_where(field => could_be_typed_over(page, field))
+        .map(at => page.fields[at].name)
+  }
 
   position = report.inspect else return
   own = page.fields.find_where(field => field.name == position.field) else panic("no such field")

@@ -181,5 +181,15 @@ fn Original.scanned(self, edit rng: random.Rng) -> Page {
     if rng.below(100) == 0 { alternatives.clear() }
   }
 
+  // Now and then, it misses a character or invents one.
+  if rng.below(10) == 0 {
+    edit positions = offered[rng.below(offered.size)]
+    if positions.is_empty() or rng.chance(0.5) {
+      positions.insert(rng.between(0, positions.size), [Alternative('1', 0)])
+    } else {
+      positions.remove(rng.below(positions.size))
+    }
+  }
+
   Page { fields: @fields, rules: @rules, offered }
 }
