@@ -13,7 +13,7 @@
 4. A record is never accepted while another valid one is within my margin of it, and its lead is never overstated.
 5. I'm told that there's no valid reading only when there is none. Running out of work is a different answer.
 6. The search never does more work than I allowed.
-7. When there's a runner-up, looking at the position that I'm pointed to rules out it or the best record.
+7. When there's a runner-up, looking at the position that I'm pointed to rules out it or the best record. I'm never pointed to a position where no character could be right.
 8. The checks that I'm told stand in the way really can't all pass.
 9. My own check is never given a text that doesn't fit its field's format.
 

@@ -184,7 +184,8 @@ pub fn choose(
   parts = split(form, page) catch unreadable {
     obstacle = obstacle_of([checks.format_check(unreadable.position.field)])
     proof a_hopeless_position_leaves_no_record(form, page, unreadable.position, obstacle)
-    return Report { verdict: :no_valid_reading(obstacle), inspect: unreadable.position, work: 0 }
+    inspect = if unreadable.can_be_mended { some(unreadable.position) } else { none }
+    return Report { verdict: :no_valid_reading(obstacle), inspect, work: 0 }
   }
 
   searches = standing.run(parts, work_limit)

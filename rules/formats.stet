@@ -54,6 +54,24 @@ pub fn Format.allows(self, char: Char, index: Int, width: Int) -> Bool {
   }
 }
 
+// Whether any character at all could stand there. None could in a field of the wrong length.
+pub fn Format.allows_something(self, index: Size, width: Size) -> Bool {
+  require index < width <= 1 << 48
+  claim if result { @admits_something(index, width) }
+
+  example: Char? = match self {
+    :anything | :digits | :decimal(_) | :decimal_comma(_) => '0'
+    :letters => 'A'
+    :characters(alphabet) => alphabet.chars.first()
+    :pattern(pattern) => symbol_at(pattern, index, width)  // Each symbol matches itself.
+    :one_of(words) => words.filter_map(word => symbol_at(word, index, width)).first()
+    :date(layout) => symbol_at(layout, index, width)
+      .map(symbol => if symbol is 'Y' | 'M' | 'D' { Char('0') } else { symbol })
+  }
+
+  example is some(char) and @allows(char, index, width)
+}
+
 fn symbol_at(template: Str, index: Int, width: Int) -> Char? {
   if template.char_count() == width { template.chars.get(index) } else { none }
 }

@@ -12,8 +12,17 @@ pub data Slot { field: Size, position: Position, options: List<Alternative> }
     every i in 0..j { options[i].score >= options[j].score }
   }
 
-// Nothing that was offered at this position suits its field's format.
-pub data Unreadable { position: Position }
+// Nothing that was offered at this position suits its field's format. It can be mended if some
+// other character would, which isn't so when the field has the wrong length.
+pub data Unreadable { position: Position, can_be_mended: Bool }
+
+pub spec fn Unreadable.is_true_to(self, form: Form, page: Page) -> Bool {
+  any index, field in form.fields {
+    @position.field == field.name
+      and is_hopeless(form, page, index, @position.index)
+      and (not @can_be_mended or field.format.admits_something(@position.index, page[index].size))
+  }
+}
 
 pub fn slots_of(form: Form, page: Page, field: Size) -> List<Slot> fails Unreadable {
   require field < page.size == form.fields.size
@@ -23,16 +32,17 @@ pub fn slots_of(form: Form, page: Page, field: Size) -> List<Slot> fails Unreada
     }
   }
 
-  claim if fails Unreadable { position } {
-    position.field == form.fields[field].name and is_hopeless(form, page, field, position.index)
-  }
+  claim if fails Unreadable(unreadable) { unreadable.is_true_to(form, page) }
 
   (name, format) = (form.fields[field].name, form.fields[field].format)
   var slots = List<Slot>()
   for index, offered in page[field] {
     position = Position { field: name, index }
     options = options_among(offered, format, index, page[field].size)
-    if options.is_empty() { fail Unreadable { position } }
+    if options.is_empty() {
+      fail Unreadable { position, can_be_mended: format.allows_something(index, page[field].size) }
+    }
+
     slots.push(Slot { field, position, options })
   }
 

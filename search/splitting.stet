@@ -7,16 +7,12 @@ import graph
 import ../pages { Page, Record, char_score, field_score }
 import ../rules/forms { Constraint, Form, constraints_of }
 import ./groups { Group, Link, Span }
-import ./slots { Slot, Unreadable, is_hopeless, slots_of }
+import ./slots { Slot, Unreadable, slots_of }
 
 pub fn split(form: Form, page: Page) -> List<Group> fails Unreadable {
   require page.size == form.fields.size
   claim if succeeds { is_split_of(result, form, page) }
-  claim if fails Unreadable { position } {
-    any index, field in form.fields {
-      position.field == field.name and is_hopeless(form, page, index, position.index)
-    }
-  }
+  claim if fails Unreadable(unreadable) { unreadable.is_true_to(form, page) }
 
   homes = group_indexes(form)
   var groups = List.filled(homes.max().map(last => last + 1) else 0, Group {})
@@ -70,9 +66,7 @@ fn add_field(edit group: Group, form: Form, page: Page, field: Size) fails Unrea
     }
   }
 
-  claim if fails Unreadable { position } {
-    position.field == form.fields[field].name and is_hopeless(form, page, field, position.index)
-  }
+  claim if fails Unreadable(unreadable) { unreadable.is_true_to(form, page) }
 
   spec before = group
   start = group.slots.size

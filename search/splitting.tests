@@ -24,6 +24,7 @@ test "a position with nothing that suits its format is named" {
   offered: List<Alternative> = each([], [Alternative('B', 0)])
   expect split(Form([Field("a", :digits)]), [[three_or_eight, offered]]) fails Unreadable {
     position: Position { field: "a", index: 1 },
+    can_be_mended: true,
   }
 }
 
