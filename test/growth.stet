@@ -1,7 +1,7 @@
 // Times pairs of jobs that should take about as long as each other, to catch a cost that grows with
 // the wrong thing. Comparing two times makes the speed of the machine irrelevant.
 
-import readings { Alternative, Field, Form, Format, Scan, choose }
+import readings { Alternative, Check, Field, Form, Format, Scan, choose }
 
 fn time_of<E>(job: fn() fails E) -> Duration {
   start = Clock.monotonic()
@@ -9,47 +9,77 @@ fn time_of<E>(job: fn() fails E) -> Duration {
   Clock.monotonic() - start
 }
 
-// The factor and the retries leave room for a busy machine.
+// The allowance and the retries leave room for a busy machine.
 fn is_as_quick<E>(name: Str, small: fn() fails E, large: fn() fails E) -> Bool {
   for _ in 0..3 {
     (usual, taken) = (time_of(small), time_of(large))
     Console.print("{name}: {taken}, against {usual}")
-    if taken < usual * 5 { return true }
+    if taken < usual * 5 + 50ms { return true }
   }
 
   false
 }
 
-fn form_of(format: Format) -> Form { Form([Field("a", format)]) }
+fn refuse(_texts: [Text]) -> Bool { false }
 
-fn use_up(form: Form, scan: Scan, work_limit: Int) {
-  if choose(form, scan, margin: 0, work_limit).work != work_limit { panic("it settled early") }
+// No record passes, so a page uses all the work that it's allowed.
+fn hopeless_form(format: Format) -> Form {
+  Form([Field("a", format)], [Check.custom("refuse", ["a"], refuse)])
 }
 
-// Each letter could also be one of the three before it.
-fn doubtful_word(word: Str) -> Scan {
+fn use_up(form: Form, scan: Scan, work_limit: Int, pages: Int) {
+  for _ in 0..pages {
+    if choose(form, scan, margin: 0, work_limit).work != work_limit { panic("it settled early") }
+  }
+}
+
+// Each character could also be one of the three after it.
+fn doubtful(text: Str) -> Scan {
   var scan = Scan()
-  scan.set("a", word.bytes.map(byte => {
-    List.filled_by(4, back => Alternative(Char(byte - u8(back)), -back))
+  scan.set("a", text.bytes.map(byte => {
+    List.filled_by(4, rank => Alternative(Char(byte + u8(rank)), -rank))
   }))
 
   scan
 }
 
-// The last four words keep all of the doubtful letters in the search.
-fn towns(others: Size) -> Form {
-  var words = List.filled_by(others, number => "TOWN {number.zero_pad(5)}")
-  words.extend(["WWWWWWWWWW", "XXXXXXXXXX", "YYYYYYYYYY", "ZZZZZZZZZZ"])
-  form_of(:one_of(words))
+// Both formats allow the same doubts in this text. It's tried as one hard page and as many easy
+// ones.
+fn costs_no_more(name: Str, text: Str, small: Format, large: Format) -> Bool {
+  (usual, form, scan) = (hopeless_form(small), hopeless_form(large), doubtful(text))
+  [(5000, 1), (1, 500)].count(
+    ((work, pages)) => not is_as_quick(
+      "{name}, {pages.with_noun("page", "pages")}",
+      () => use_up(usual, scan, work, pages),
+      () => use_up(form, scan, work, pages),
+    )
+  ) == 0
 }
 
-fn main() -> u8 {
-  (few, many, town) = (towns(0), towns(40_000), doubtful_word("ZZZZZZZZZZ"))
-  is_quick = is_as_quick(
-    "a list of 40,000 towns",
-    () => use_up(few, town, 10_000),
-    () => use_up(many, town, 10_000),
-  )
+fn ideograph(number: Size) -> Char { Char.of(u32(0x4e00 + number)) else panic("there are more") }
 
-  if is_quick { 0 } else { 1 }
+fn main() -> u8 {
+  words = ["W", "X", "Y", "Z"].map(letter => letter.repeat(10))
+  towns = List.filled_by(40_000, number => "TOWN {number.zero_pad(5)}")
+  ideographs = Text.from_chars(List.filled_by(20_000, ideograph))
+  gap = "_".repeat(2000)
+
+  results = [
+    costs_no_more("40,000 words", words[0], :one_of(words), :one_of(towns + words)),
+    costs_no_more(
+      "an alphabet of 20,000",
+      words[0],
+      :characters("WXYZ"),
+      :characters(ideographs + "WXYZ"),
+    ),
+    costs_no_more(
+      "a long pattern",
+      "11111111{gap}",
+      :characters("1234_"),
+      :pattern("99999999{gap}"),
+    ),
+    costs_no_more("a long layout", "{gap}11111111", :characters("1234_"), :date("{gap}YYYYMMDD")),
+  ]
+
+  if results.all(is_quick => is_quick) { 0 } else { 1 }
 }
