@@ -115,7 +115,7 @@ spec fn Obstacle.rules_out_all(self, form: Form, page: Page) -> Bool {
 spec fn Obstacle.lets_through(self, form: Form, record: Record) -> Bool {
   record.size == form.fields.size
     and (every index, field in form.fields {
-      if @fields.has(field.name) { field.format.accepts(record[index]) }
+      if @fields.has(field.name) { forms.matchers_of(form)[index].accepts(record[index]) }
     })
     and every constraint in forms.constraints_of(form) {
       if @checks.has(constraint.check.name) { constraint.holds_of(record) }
@@ -176,7 +176,7 @@ pub fn choose(
     any index, field in form.fields {
       position.field == field.name
         and slots.is_hopeless(form, page, index, position.index)
-        and field.format.admits_something(position.index, page[index].size)
+        and forms.matchers_of(form)[index].admits_something(position.index, page[index].size)
     }
   }
 

@@ -20,7 +20,7 @@ proof fn a_hopeless_position_leaves_no_record(
   prove every index in 0..form.fields.size {
     every record: Record {
       if slots.is_hopeless(form, page, index, position.index) and is_on(page, record) {
-        not form.fields[index].format.accepts(record[index]) and not form.accepts(record)
+        not forms.matchers_of(form)[index].accepts(record[index]) and not form.accepts(record)
       }
     }
   } by {
@@ -51,7 +51,8 @@ proof fn a_group_stops_the_page(
   } by {
     ranks = translation.ranks_of(group, record)
     prove splitting.is_link_of(link, form, group.spans)
-    prove link.constraint.is_looked_up_in(form.fields) and link.constraint.holds_of(record)
+    prove link.constraint.is_looked_up_in(form.fields, forms.matchers_of(form))
+      and link.constraint.holds_of(record)
     prove every at, field in link.constraint.fields {
       translation.spells_field(group, ranks, record, field)
     } by {

@@ -2,7 +2,7 @@
 
 import big { Integer }
 import ./check_digits { Scheme }
-import ./formats { Format }
+import ./formats { Format, Matcher }
 
 // The name describes the check to a person.
 pub type Check { pub readonly name: Text, pub readonly fields: List<Text>, internal rule: Rule }
@@ -52,17 +52,17 @@ pub fn format_check(field: Str) -> Check {
 
 pub spec fn Check.is_format(self) -> Bool { @rule is :format }
 
-// There's a format and a text for each of the check's fields.
-internal fn Check.passes(self, formats: [Format], texts: [Text]) -> Bool {
-  claim if @is_format() { result == formats[0].accepts(texts[0]) }
+// There's a matcher and a text for each of the check's fields.
+internal fn Check.passes(self, matchers: [Frozen<Matcher>], texts: [Text]) -> Bool {
+  claim if @is_format() { result == matchers[0].accepts(texts[0]) }
 
   match @rule {
-    :format => formats[0].fits(texts[0])
+    :format => matchers[0].fits(texts[0])
     :check_digit(scheme) => scheme.passes(texts.join(""))
-    :range(low, high) => is_at_most(formats[0], low else texts[0], texts[0])
-      and is_at_most(formats[0], texts[0], high else texts[0])
-    :in_order => values_of(formats, texts) is some(values) and is_ascending(values)
-    :balance(count) => values_of(formats, texts) is some(values)
+    :range(low, high) => is_at_most(matchers[0].format, low else texts[0], texts[0])
+      and is_at_most(matchers[0].format, texts[0], high else texts[0])
+    :in_order => values_of(matchers, texts) is some(values) and is_ascending(values)
+    :balance(count) => values_of(matchers, texts) is some(values)
       and total_of(values[..count]) == total_of(values[count..])
     :custom(passes) => passes(texts)
   }
@@ -73,14 +73,14 @@ fn is_at_most(format: Format, text: Str, limit: Str) -> Bool {
 }
 
 // The fields' values, in units of the finest decimal place that any of them has.
-fn values_of(formats: [Format], texts: [Text]) -> List<Integer>? {
+fn values_of(matchers: [Frozen<Matcher>], texts: [Text]) -> List<Integer>? {
   var finest = 0
-  for format in formats { finest = max(finest, format.places()) }
+  for matcher in matchers { finest = max(finest, matcher.format.places()) }
 
   var values = List<Integer>()
-  for index, format in formats {
-    var value = try format.value(texts[index])
-    for _ in format.places()..finest { value = value.mul_int(10) }
+  for index, matcher in matchers {
+    var value = try matcher.format.value(texts[index])
+    for _ in matcher.format.places()..finest { value = value.mul_int(10) }
     values.push(value)
   }
 
@@ -110,17 +110,17 @@ pub table Mistake | message: Str {
   empty_range     | "has its low end above its high end"
 }
 
-internal fn Check.mistake(self, formats: [Format]) -> Mistake? {
-  [first, ..] = formats else return :no_fields
-  are_numbers = formats.all(format => format.is_number())
-  are_comparable = are_numbers or formats.all(format => format.is_full_date())
+internal fn Check.mistake(self, matchers: [Frozen<Matcher>]) -> Mistake? {
+  [first, ..] = matchers else return :no_fields
+  are_numbers = matchers.all(matcher => matcher.format.is_number())
+  are_comparable = are_numbers or matchers.all(matcher => matcher.format.is_full_date())
 
   match @rule {
     :format | :check_digit(_) | :custom(_) => none
     :balance(_) => if are_numbers { none } else { :not_numbers }
     :in_order => if are_comparable { none } else { :not_comparable }
     :range(low, high) => if are_comparable {
-      range_mistake(first, low, high)
+      range_mistake(first.format, low, high)
     } else {
       :not_comparable
     }

@@ -22,7 +22,43 @@ pub type Format =
   // A day of the calendar, in a layout such as "DD/MM/YYYY" or "YYMMDD".
   | date(Text)
 
-pub fn Format.fits(self, text: Str) -> Bool {
+// This indexes the format on each call. A Form does that once, so use one to test many texts.
+pub fn Format.fits(self, text: Str) -> Bool { Matcher(self).fits(text) }
+
+// A format with an index of its alphabet, template or words, so that the time to test a text
+// depends only on the text. The parts that its format has no use for are empty.
+pub type Matcher {
+  pub readonly format: Format,
+  alphabet: Set<Char> = Set(),
+  // A pattern or a date's layout.
+  template: List<Char> = [],
+  words: Set<Text> = Set(),
+  // For a width and an index, the characters that the words of that width have there.
+  columns: Map<(Int, Int), Set<Char>> = Map(),
+}
+
+pub fn Matcher.new(format: Format) -> Matcher {
+  claim result.format == format
+
+  match format {
+    :anything | :digits | :letters | :decimal(_) | :decimal_comma(_) => Matcher { format }
+    :characters(alphabet) => Matcher { format, alphabet: Set.of(alphabet.char_list()) }
+    :pattern(template) | :date(template) => Matcher { format, template: template.char_list() }
+    :one_of(words) => Matcher { format, words: Set.of(words), columns: columns_of(words) }
+  }
+}
+
+fn columns_of(words: [Text]) -> Map<(Int, Int), Set<Char>> {
+  var columns = Map<(Int, Int), Set<Char>>()
+  for word in words {
+    chars = word.char_list()
+    for index, char in chars { columns.get_or_insert((chars.size, index), Set()).add(char) }
+  }
+
+  columns
+}
+
+pub fn Matcher.fits(self, text: Str) -> Bool {
   claim if result { @admits_all_of(text) }
 
   chars = text.char_list()
@@ -30,50 +66,50 @@ pub fn Format.fits(self, text: Str) -> Bool {
     if not @allows(char, index, chars.size) { return false }
   }
 
-  match self {
+  match @format {
     :anything | :digits | :letters | :characters(_) => true
-    :pattern(pattern) => pattern.char_count() == chars.size
-    :one_of(words) => words.any(word => word == text)
-    :decimal(_) | :decimal_comma(_) | :date(_) => @value(text) is not none
+    :pattern(_) => @template.size == chars.size
+    :one_of(_) => @words.has(text)
+    :decimal(_) | :decimal_comma(_) | :date(_) => @format.value(text) is not none
   }
 }
 
 // Whether a character could stand at this index of a field that has `width` characters. One that
 // couldn't is left out of the search, and costs no work.
-pub fn Format.allows(self, char: Char, index: Int, width: Int) -> Bool {
-  match self {
+pub fn Matcher.allows(self, char: Char, index: Int, width: Int) -> Bool {
+  match @format {
     :anything => true
     :digits => char.is_digit()
     :letters => char is 'A'..='Z' | 'a'..='z'
-    :characters(alphabet) => alphabet.chars.has(char)
-    :pattern(pattern) => symbol_at(pattern, index, width) is some(symbol) and matches(symbol, char)
-    :one_of(words) => words.any(word => symbol_at(word, index, width) == char)
+    :characters(_) => @alphabet.has(char)
+    :pattern(_) => @symbol_at(index, width) is some(symbol) and matches(symbol, char)
+    :one_of(_) => @columns.get((width, index)) is some(column) and column.has(char)
     :decimal(_) | :decimal_comma(_) => char is '0'..='9' | '.' | ',' | '-' | ' '
-    :date(layout) => symbol_at(layout, index, width) is some(symbol)
+    :date(_) => @symbol_at(index, width) is some(symbol)
       and if symbol is 'Y' | 'M' | 'D' { char.is_digit() } else { char == symbol }
   }
 }
 
 // Whether any character at all could stand there. None could in a field of the wrong length.
-pub fn Format.allows_something(self, index: Size, width: Size) -> Bool {
+pub fn Matcher.allows_something(self, index: Size, width: Size) -> Bool {
   require index < width <= 1 << 48
   claim if result { @admits_something(index, width) }
 
-  example: Char? = match self {
+  example: Char? = match @format {
     :anything | :digits | :decimal(_) | :decimal_comma(_) => '0'
     :letters => 'A'
     :characters(alphabet) => alphabet.chars.first()
-    :pattern(pattern) => symbol_at(pattern, index, width)  // Each symbol matches itself.
-    :one_of(words) => words.filter_map(word => symbol_at(word, index, width)).first()
-    :date(layout) => symbol_at(layout, index, width)
+    :pattern(_) => @symbol_at(index, width)  // Each symbol matches itself.
+    :one_of(_) => @columns.get((width, index))?.keys().first()
+    :date(_) => @symbol_at(index, width)
       .map(symbol => if symbol is 'Y' | 'M' | 'D' { Char('0') } else { symbol })
   }
 
   example is some(char) and @allows(char, index, width)
 }
 
-fn symbol_at(template: Str, index: Int, width: Int) -> Char? {
-  if template.char_count() == width { template.chars.get(index) } else { none }
+fn Matcher.symbol_at(self, index: Int, width: Int) -> Char? {
+  if @template.size == width { @template.get(index) } else { none }
 }
 
 table matches(symbol: Char, char: Char) -> Bool {
@@ -159,7 +195,7 @@ fn date_part(text: Str, layout: Str, run: Str) -> Int? {
 
 // Claims are written in these terms, which are false where the code wouldn't return.
 
-pub spec fn Format.accepts(self, text: Str) -> Bool {
+pub spec fn Matcher.accepts(self, text: Str) -> Bool {
   opaque
 
   claim if result { @admits_all_of(text) }
@@ -167,19 +203,19 @@ pub spec fn Format.accepts(self, text: Str) -> Bool {
   @fits(text) returns _ and @fits(text)
 }
 
-pub spec fn Format.admits(self, char: Char, index: Int, width: Int) -> Bool {
+pub spec fn Matcher.admits(self, char: Char, index: Int, width: Int) -> Bool {
   opaque
   0 <= index < width <= 1 << 48
     and @allows(char, index, width) returns _
     and @allows(char, index, width)
 }
 
-pub spec fn Format.admits_something(self, index: Int, width: Int) -> Bool {
+pub spec fn Matcher.admits_something(self, index: Int, width: Int) -> Bool {
   any char: Char { @admits(char, index, width) }
 }
 
 // The search would leave out none of the text's characters.
-pub spec fn Format.admits_all_of(self, text: Str) -> Bool {
+pub spec fn Matcher.admits_all_of(self, text: Str) -> Bool {
   chars = text.chars.remaining()
   every index, char in chars { @admits(char, index, chars.size) }
 }

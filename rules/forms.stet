@@ -1,7 +1,7 @@
 // A kind of page: its fields, and the checks that connect them.
 
 import ./checks { Check, Mistake, format_check }
-import ./formats { Format }
+import ./formats { Format, Matcher }
 
 pub data Field { name: Text, format: Format }
 
@@ -9,11 +9,18 @@ pub fn Field.new(name: Str, take format: Format) -> Field { Field { name, format
 
 // The constraints begin with one for each field's format, so a caller who stops at the first that
 // fails never gives a check a field that doesn't fit.
-pub type Form { pub readonly fields: List<Field>, constraints: List<Constraint> }
+pub type Form {
+  pub readonly fields: List<Field>,
+  // They're shared, since each page takes a copy of the constraints, and a format can be large.
+  matchers: List<Frozen<Matcher>>,
+  constraints: List<Constraint>,
+}
+  claim @matchers.size == @fields.size
+    and every index, field in @fields { @matchers[index].format == field.format }
   claim every j in 0..@fields.size {
     every i in 0..j { @fields[i].name != @fields[j].name }
   }
-  claim every constraint in @constraints { constraint.is_looked_up_in(@fields) }
+  claim every constraint in @constraints { constraint.is_looked_up_in(@fields, @matchers) }
   claim @fields.size <= @constraints.size and every index in 0..@fields.size {
     @constraints[index].check.is_format() and @constraints[index].fields == [index]
   }
@@ -22,7 +29,7 @@ pub type Form { pub readonly fields: List<Field>, constraints: List<Constraint> 
 pub type Constraint {
   pub readonly check: Check,
   pub readonly fields: List<Size>,
-  formats: List<Format>,
+  matchers: List<Frozen<Matcher>>,
 }
 
 // Each case has the name of the field or the check that's at fault.
@@ -65,27 +72,29 @@ pub fn Form.new(take fields: List<Field>, take checks: List<Check> = []) -> Form
     indexes[field.name] = index
   }
 
+  matchers = fields.map(field => Frozen.of(Matcher(field.format)))
   var constraints = List<Constraint>()
   all = fields.map(field => format_check(field.name)) + checks
   for done, check in all {
     invariant constraints.size == done and every at, constraint in constraints {
-      identical(constraint.check, all[at]) and constraint.is_looked_up_in(fields)
+      identical(constraint.check, all[at]) and constraint.is_looked_up_in(fields, matchers)
     }
 
     used = check.fields.map(name => indexes.get(name) else fail FormError.unknown_field(name))
-    formats = used.map(index => fields[index].format)
-    if check.mistake(formats) is some(mistake) { fail :bad_check(check.name, mistake) }
-    constraints.push(Constraint { check, fields: used, formats })
+    own = used.map(index => matchers[index])
+    if check.mistake(own) is some(mistake) { fail :bad_check(check.name, mistake) }
+    constraints.push(Constraint { check, fields: used, matchers: own })
   }
 
-  Form { fields, constraints }
+  Form { fields, matchers, constraints }
 }
 
-// This isn't a method, so that the package's users don't see it.
+// These aren't methods, so that the package's users don't see them.
 pub fn constraints_of(form: Form) -> [Constraint] { form.constraints }
+pub fn matchers_of(form: Form) -> [Frozen<Matcher>] { form.matchers }
 
 // Takes the texts of the constraint's own fields.
-pub fn Constraint.passes(self, texts: [Text]) -> Bool { @check.passes(@formats, texts) }
+pub fn Constraint.passes(self, texts: [Text]) -> Bool { @check.passes(@matchers, texts) }
 
 // Whether a record, with a text for each field in the form's order, fits every format and passes
 // every check.
@@ -124,15 +133,15 @@ pub spec fn Constraint.accepts(self, texts: [Text]) -> Bool {
 }
 
 // It reads the fields that its check names, in that order, and in their own formats.
-pub spec fn Constraint.is_looked_up_in(self, fields: [Field]) -> Bool {
-  @fields.size == @check.fields.size == @formats.size and every at, index in @fields {
-    index < fields.size
+pub spec fn Constraint.is_looked_up_in(self, fields: [Field], matchers: [Frozen<Matcher>]) -> Bool {
+  @fields.size == @check.fields.size == @matchers.size and every at, index in @fields {
+    index < fields.size == matchers.size
       and fields[index].name == @check.fields[at]
-      and fields[index].format == @formats[at]
+      and identical(matchers[index], @matchers[at])
   }
 }
 
 pub proof fn accepted_fields_fit(form: Form, texts: [Text], index: Size) {
   require form.accepts(texts), index < texts.size
-  claim form.fields[index].format.accepts(texts[index])
+  claim form.matchers[index].accepts(texts[index])
 }

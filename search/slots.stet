@@ -1,8 +1,8 @@
 // Narrows what was offered at each position to the characters that are worth trying, in order.
 
 import ../pages { Page, best_score, offers }
-import ../rules/formats { Format }
-import ../rules/forms { Form }
+import ../rules/formats { Matcher }
+import ../rules/forms { Form, matchers_of }
 import ../scans { Alternative, Position }
 
 // A position, with the characters that it could hold, from the most plausible to the least. The
@@ -20,7 +20,8 @@ pub spec fn Unreadable.is_true_to(self, form: Form, page: Page) -> Bool {
   any index, field in form.fields {
     @position.field == field.name
       and is_hopeless(form, page, index, @position.index)
-      and (not @can_be_mended or field.format.admits_something(@position.index, page[index].size))
+      and (not @can_be_mended
+        or matchers_of(form)[index].admits_something(@position.index, page[index].size))
   }
 }
 
@@ -34,13 +35,13 @@ pub fn slots_of(form: Form, page: Page, field: Size) -> List<Slot> fails Unreada
 
   claim if fails Unreadable(unreadable) { unreadable.is_true_to(form, page) }
 
-  (name, format) = (form.fields[field].name, form.fields[field].format)
+  (name, matcher) = (form.fields[field].name, matchers_of(form)[field])
   var slots = List<Slot>()
   for index, offered in page[field] {
     position = Position { field: name, index }
-    options = options_among(offered, format, index, page[field].size)
+    options = options_among(offered, matcher.value, index, page[field].size)
     if options.is_empty() {
-      fail Unreadable { position, can_be_mended: format.allows_something(index, page[field].size) }
+      fail Unreadable { position, can_be_mended: matcher.allows_something(index, page[field].size) }
     }
 
     slots.push(Slot { field, position, options })
@@ -51,14 +52,14 @@ pub fn slots_of(form: Form, page: Page, field: Size) -> List<Slot> fails Unreada
 
 fn options_among(
   offered: [Alternative],
-  format: Format,
+  matcher: Matcher,
   index: Size,
   width: Size,
 ) -> List<Alternative> {
   require index < width <= 1 << 48
-  claim are_options_among(result, offered, format, index, width)
+  claim are_options_among(result, offered, matcher, index, width)
 
-  ranked(offered.filter(each => format.allows(each.char, index, width)))
+  ranked(offered.filter(each => matcher.allows(each.char, index, width)))
 }
 
 // A character that's offered twice keeps only its higher score, or a record would be its own rival.
@@ -87,7 +88,7 @@ pub spec fn Slot.is_true_to(self, form: Form, page: Page) -> Bool {
     and are_options_among(
       @options,
       page[@field][index],
-      form.fields[@field].format,
+      matchers_of(form)[@field].value,
       index,
       page[@field].size,
     )
@@ -98,7 +99,7 @@ pub spec fn Slot.is_true_to(self, form: Form, page: Page) -> Bool {
 pub spec fn are_options_among(
   options: [Alternative],
   offered: [Alternative],
-  format: Format,
+  matcher: Matcher,
   index: Int,
   width: Int,
 ) -> Bool {
@@ -108,7 +109,7 @@ pub spec fn are_options_among(
       offers(offered, option.char) and option.score == best_score(offered, option.char)
     })
     and every each in offered {
-      if format.admits(each.char, index, width) { offers(options, each.char) }
+      if matcher.admits(each.char, index, width) { offers(options, each.char) }
     }
 }
 
@@ -122,6 +123,6 @@ pub spec fn is_hopeless(form: Form, page: Page, field: Int, index: Int) -> Bool 
   0 <= field < page.size == form.fields.size
     and 0 <= index < page[field].size
     and every each in page[field][index] {
-      not form.fields[field].format.admits(each.char, index, page[field].size)
+      not matchers_of(form)[field].admits(each.char, index, page[field].size)
     }
 }

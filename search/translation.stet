@@ -191,7 +191,8 @@ pub proof fn a_fitting_field_is_kept(
   field: Size,
 ) {
   require is_part_of(group, form, page), group.spans.has(field), is_on(page, record)
-  require field < page.size == form.fields.size, form.fields[field].format.accepts(record[field])
+  require field < page.size == form.fields.size,
+    forms.matchers_of(form)[field].accepts(record[field])
   claim spells_field(group, ranks_of(group, record), record, field)
 
   span = group.spans[field]
