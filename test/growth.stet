@@ -58,6 +58,15 @@ fn costs_no_more(name: Str, text: Str, small: Format, large: Format) -> Bool {
 
 fn ideograph(number: Size) -> Char { Char.of(u32(0x4e00 + number)) else panic("there are more") }
 
+// The scanner passes on its score for each character of its alphabet.
+fn read_crowded(alternatives: Size) {
+  var scan = Scan()
+  offered =
+    List.filled_by(alternatives, rank => Alternative(ideograph(rank), -(rank * 7919 % 10_007)))
+  scan.set("a", List.filled(20, offered))
+  use_up(hopeless_form(:anything), scan, work_limit: 0, pages: 1)
+}
+
 fn main() -> u8 {
   words = ["W", "X", "Y", "Z"].map(letter => letter.repeat(10))
   towns = List.filled_by(40_000, number => "TOWN {number.zero_pad(5)}")
@@ -79,6 +88,13 @@ fn main() -> u8 {
       :pattern("99999999{gap}"),
     ),
     costs_no_more("a long layout", "{gap}11111111", :characters("1234_"), :date("{gap}YYYYMMDD")),
+    is_as_quick(
+      "20,000 alternatives",
+      () => {
+        for _ in 0..100 { read_crowded(200) }
+      },
+      () => read_crowded(20_000),
+    ),
   ]
 
   if results.all(is_quick => is_quick) { 0 } else { 1 }
