@@ -58,13 +58,44 @@ fn costs_no_more(name: Str, text: Str, small: Format, large: Format) -> Bool {
 
 fn ideograph(number: Size) -> Char { Char.of(u32(0x4e00 + number)) else panic("there are more") }
 
-// The scanner passes on its score for each character of its alphabet.
-fn read_crowded(alternatives: Size) {
+// The ways in which a page can be large.
+type Dimension = alternatives | positions | separate_fields | fields_in_a_sum | chained_fields
+
+// Makes a form and a scan, and reads the scanner's first choices.
+fn read_page(dimension: Dimension, size: Size) {
+  doubt: List<Alternative> = [Alternative('0', 0), Alternative('8', -1)]
+  positions = match dimension {
+    :alternatives => List.filled(20, List.filled_by(size, rank => {
+      Alternative(ideograph(rank), -(rank * 7919 % 10_007))
+    }))
+    :positions => List.filled(size, doubt)
+    :separate_fields | :fields_in_a_sum | :chained_fields => List.filled(1, doubt)
+  }
+
+  is_one_field = dimension is :alternatives | :positions
+  names = List.filled_by(if is_one_field { 1 } else { size }, row => "row {row}")
+  checks: List<Check> = match dimension {
+    :alternatives | :positions | :separate_fields => []
+    :fields_in_a_sum => [Check.sum(names[1..], total: names[0])]
+    :chained_fields => List.filled_by(size - 1, row => Check.in_order(names[row..row + 2]))
+  }
+
   var scan = Scan()
-  offered =
-    List.filled_by(alternatives, rank => Alternative(ideograph(rank), -(rank * 7919 % 10_007)))
-  scan.set("a", List.filled(20, offered))
-  use_up(hopeless_form(:anything), scan, work_limit: 0, pages: 1)
+  for name in names { scan.set(name, positions) }
+  form =
+    Form(names.map(name => Field(name, if is_one_field { :anything } else { :digits })), checks)
+  use_up(form, scan, work_limit: 0, pages: 1)
+}
+
+// One large page should take as long as a hundred that are each a hundredth of its size.
+fn grows_in_step(dimension: Dimension) -> Bool {
+  is_as_quick(
+    "many {dimension.name}",
+    () => {
+      for _ in 0..100 { read_page(dimension, 200) }
+    },
+    () => read_page(dimension, 20_000),
+  )
 }
 
 fn main() -> u8 {
@@ -73,7 +104,7 @@ fn main() -> u8 {
   ideographs = Text.from_chars(List.filled_by(20_000, ideograph))
   gap = "_".repeat(2000)
 
-  results = [
+  results: List<Bool> = [
     costs_no_more("40,000 words", words[0], :one_of(words), :one_of(towns + words)),
     costs_no_more(
       "an alphabet of 20,000",
@@ -88,14 +119,7 @@ fn main() -> u8 {
       :pattern("99999999{gap}"),
     ),
     costs_no_more("a long layout", "{gap}11111111", :characters("1234_"), :date("{gap}YYYYMMDD")),
-    is_as_quick(
-      "20,000 alternatives",
-      () => {
-        for _ in 0..100 { read_crowded(200) }
-      },
-      () => read_crowded(20_000),
-    ),
-  ]
+  ] + Dimension.all.map(grows_in_step)
 
   if results.all(is_quick => is_quick) { 0 } else { 1 }
 }
