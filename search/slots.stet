@@ -7,10 +7,13 @@ import ../scans { Alternative, Position }
 
 // A position, with the characters that it could hold, from the most plausible to the least. The
 // field is an index into the form's fields.
-pub data Slot { field: Size, position: Position, options: List<Alternative> }
-  where options.size > 0 and every j in 0..options.size {
-    every i in 0..j { options[i].score >= options[j].score }
-  }
+pub type Slot {
+  pub readonly field: Size,
+  pub readonly position: Position,
+  pub readonly options: List<Alternative>,
+} where options.size > 0
+  // As a `where`, this would compare each pair of options on every page.
+  claim is_ranked(@options)
 
 // Nothing that was offered at this position suits its field's format. It can be mended if some
 // other character would, which isn't so when the field has the wrong length.
@@ -57,7 +60,7 @@ fn options_among(
   width: Size,
 ) -> List<Alternative> {
   require index < width <= 1 << 48
-  claim are_options_among(result, offered, matcher, index, width)
+  claim are_options_among(result, offered, matcher, index, width) and is_ranked(result)
 
   ranked(offered.filter(each => matcher.allows(each.char, index, width)))
 }
@@ -71,7 +74,7 @@ fn ranked(take alternatives: List<Alternative>) -> List<Alternative> {
     }
   }
 
-  claim has_no_repeats(result)
+  claim has_no_repeats(result) and is_ranked(result)
 
   alternatives.sort_by(each => (each.char, -each.score))
   alternatives.dedup_by(each => each.char)
@@ -111,6 +114,12 @@ pub spec fn are_options_among(
     and every each in offered {
       if matcher.admits(each.char, index, width) { offers(options, each.char) }
     }
+}
+
+spec fn is_ranked(options: [Alternative]) -> Bool {
+  every j in 0..options.size {
+    every i in 0..j { options[i].score >= options[j].score }
+  }
 }
 
 pub spec fn has_no_repeats(options: [Alternative]) -> Bool {
