@@ -1,0 +1,57 @@
+// Pages with a code whose scheme fixes its length.
+
+import readings { Check, Field, Form, Obstacle, Report, Scan, Scheme, choose }
+
+fn form_for(scheme: Scheme) -> Form {
+  Form([Field("code", :anything)], [Check.check_digit(scheme, ["code"])])
+}
+
+fn scan_of(code: Str) -> Scan {
+  var scan = Scan()
+  scan.set_text("code", code)
+  scan
+}
+
+fn blames_the_code(report: Report) -> Bool {
+  report.verdict
+      == :no_valid_reading(Obstacle { fields: ["code"], checks: ["check digit of code"] })
+    and report.inspect is none
+}
+
+test "an IBAN that lost a digit isn't mended to suit its check digits" {
+  var scan = scan_of("DE8937040044053201300")
+  scan.offer("code", 11, '1', score: -2500)
+  expect blames_the_code(choose(form_for(:iban), scan, margin: 2000))
+}
+
+test "a GS1 code that lost a digit isn't mended to suit its check digit" {
+  var scan = scan_of("03600029145")
+  scan.offer("code", 10, '3', score: -900)
+  expect blames_the_code(choose(form_for(:gs1), scan, margin: 2000))
+}
+
+test "an IBAN of an unlisted country has no valid reading, though its check digits suit" {
+  expect blames_the_code(choose(form_for(:iban), scan_of("ZZ22370400440532013000"), margin: 2000))
+}
+
+test "a code that's too long is mended by reading a digit as a space" {
+  var scan = scan_of("DE8913704 0044 0532 0130 00")
+  scan.offer("code", 4, ' ', score: -300)
+  expect choose(form_for(:iban), scan, margin: 2000).verdict is :accepted(choice)
+    and choice.best.fields.get("code") == "DE89 3704 0044 0532 0130 00"
+    and choice.best.score == -300
+    and choice.lead is :unrivaled
+}
+
+test "a code of a right length is accepted" {
+  (scheme, code) = each(
+    (Scheme.iban, "NO9386011117947"),
+    (Scheme.iban, "RU0304452522540817810538091310419"),
+    (Scheme.gs1, "96385074"),
+    (Scheme.gs1, "036000291452"),
+    (Scheme.gs1, "978-0-306-40615-7"),
+  )
+
+  expect choose(form_for(scheme), scan_of(code), margin: 2000).verdict is :accepted(choice)
+    and choice.best.fields.get("code") == code
+}
