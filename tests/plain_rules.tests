@@ -144,6 +144,7 @@ pub fn has_check_digit(scheme: Scheme, printed: Str) -> Bool {
   })
 
   if values.size != code.size or values.size < 2 { return false }
+  if not has_right_length(scheme, code) { return false }
 
   are_digits = values.all(each => each < 10)
   last = values.size - 1
@@ -157,8 +158,7 @@ pub fn has_check_digit(scheme: Scheme, printed: Str) -> Bool {
       and from_right(values, (at, digit) => { digit * Int(rule.weights[at % rule.weights.size]) })
           % Int(rule.modulus)
         == 0
-    :isbn10 => values.size == 10
-      and values[..9].all(each => each < 10)
+    :isbn10 => values[..9].all(each => each < 10)
       and (values[9] < 10 or code[9] == 'X')
       and from_right(values, (at, digit) => min(digit, 10) * (at + 1)) % 11 == 0
     :icao => code == "<".repeat(code.size)
@@ -168,17 +168,60 @@ pub fn has_check_digit(scheme: Scheme, printed: Str) -> Bool {
   }
 }
 
+const iban_countries: List<(Int, Text)> = [
+  (15, "NO"),
+  (16, "BE"),
+  (18, "DK FI FK FO GL NL SD"),
+  (19, "MK SI"),
+  (20, "AT BA EE KZ LT LU MN XK"),
+  (21, "CH HR LI LV"),
+  (22, "BG BH CR DE GB GE IE ME RS VA"),
+  (23, "AE GI IL IQ OM SO TL"),
+  (24, "AD CZ ES MD PK RO SA SE SK TN VG"),
+  (25, "LY PT ST"),
+  (26, "IS TR"),
+  (27, "BI DJ FR GR IT MC MR SM"),
+  (28, "AL AZ BY CY DO GT HN HU LB NI PL SV"),
+  (29, "BR EG PS QA UA"),
+  (30, "JO KW MU YE"),
+  (31, "MT SC"),
+  (32, "LC"),
+  (33, "RU"),
+]
+
+pub fn has_right_length(scheme: Scheme, printed: Str) -> Bool {
+  code = printed.replace(" ", "").replace("-", "")
+  match scheme {
+    :gs1 => [8, 12, 13, 14, 17, 18].has(code.char_count())
+    :isbn10 => code.char_count() == 10
+    :iban => iban_countries.any(((length, countries)) => {
+      code.char_count() == length and countries.words().any(country => code.starts_with(country))
+    })
+    :luhn | :icao | :weighted(_) => true
+  }
+}
+
 fn from_right(values: [Int], term: fn(Int, Int) -> Int) -> Int {
   List.filled_by(values.size, at => term(at, values[values.size - 1 - at])).sum()
 }
 
-// Works out the check digits, as a bank that issues the number would.
 fn is_iban(values: [Int]) -> Bool {
-  if values is not [10..=35, 10..=35, 0..=9, 0..=9, _, ..] { return false }
+  values is [10..=35, 10..=35, 0..=9, 0..=9, _, ..]
+    and iban_digits(values[..2], values[4..]) == 10 * values[2] + values[3]
+}
+
+// Works out the check digits, as a bank that issues the number would.
+fn iban_digits(country: [Int], account: [Int]) -> Int {
   var remainder = 0
-  for byte in "{values[4..].map(each => "{each}").join("")}{values[0]}{values[1]}00".bytes {
+  for byte in "{(account + country).map(each => "{each}").join("")}00".bytes {
     remainder = (10 * remainder + Int(byte - '0')) % 97
   }
 
-  98 - remainder == 10 * values[2] + values[3]
+  98 - remainder
+}
+
+// The check digits suit, whatever the country and the length are.
+pub fn issue_iban(country: Str, account: Str) -> Text {
+  values = (country + account).chars.filter_map(char => char.to_digit(36))
+  "{country}{iban_digits(values[..2], values[2..]).zero_pad(2)} {account}"
 }

@@ -3,7 +3,7 @@
 
 import random
 import readings { Check, Field, Form, Format, Scheme, Weighting }
-import ./plain_rules { fits, has_check_digit }
+import ./plain_rules { fits, has_check_digit, has_right_length }
 
 // It has the neighbors of each run of digits or letters.
 const strays = "0123456789012399.,- +/:<@AXZ[`az\{é٣"
@@ -73,4 +73,33 @@ test "a scheme passes just what its plain version does" (seed: u64) {
       expect (code, form.passes([code])) == (code, has_check_digit(scheme, code))
     }
   }
+}
+
+fn random_digits(edit rng: random.Rng, count: Size) -> Text {
+  List.filled_by(count, _ => "{rng.below(10)}").join("")
+}
+
+test "a GS1 code can pass just if it has a right length" (seed: u64) {
+  var rng = random.new(seed)
+  form = Form([Field("a", :anything)], [Check.check_digit(:gs1, ["a"])])
+  for count in 0..40 {
+    start = random_digits(edit rng, count)
+    passing = List.filled_by(10, digit => "{start}-{digit}").count(code => form.passes([code]))
+    expect (start, passing) == (start, Int(has_right_length(:gs1, "{start}0")))
+  }
+}
+
+test "an IBAN whose check digits suit passes just if it has its country's length" {
+  var rng = random.new(0), passing = 0
+  form = Form([Field("a", :anything)], [Check.check_digit(:iban, ["a"])])
+  for pair in 0..26 * 26 {
+    country = Text.from_chars([pair / 26, pair % 26].map(letter => Char(u8(65 + letter))))
+    for count in 1..36 {
+      code = plain_rules.issue_iban(country, random_digits(edit rng, count))
+      expect (code, form.passes([code])) == (code, has_right_length(:iban, code))
+      passing += Int(form.passes([code]))
+    }
+  }
+
+  expect passing == 89
 }
