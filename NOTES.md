@@ -4,7 +4,6 @@
 - **What is a score?** The spec doesn't say. Here it's a whole number, higher is better, and a record's score is the sum of its characters' scores. So it suits the logarithm of a probability, and a margin is then a ratio of odds.
 - **Is a rival that's exactly the margin behind "within" it?** Here it is. So a tie is never accepted, even with a margin of 0.
 - **Which position is the most useful to inspect?** Here it's one that tells the best record from the runner-up, and of those, the one where the scanner backs the best record least.
-- **Can a scanner miss or invent a character?** The spec speaks only of alternatives for each position, so a field always has one character for each position. But of the check digit schemes only `:isbn10` knows its length, so a short code can be accepted: the Luhn number 79927398713, scanned without its last digit, was accepted as 7992739875, and `:iban` passes a German number that's a digit short if its check digits suit. Should `:iban` know each country's length, and `:gs1` its few lengths?
 - **Should a very unlikely record be accepted if it has no rival?** Here it is, as the spec's rule is only about rivals. So a bill that's wrong on paper, 13.00 + 2.60 = 75.60, is accepted as 73.00 + 2.60 if the scanner gave that 7 one chance in a billion. The alternative is a limit on how far the checks may overrule the scanner.
 - **Should an obstacle name as few checks as it can?** Here it names each check that failed along the way. With 20 rows that can each be mended and a total that can't, it names all 21 fields, and a person may retype them all. Trimming it would take more searches, out of the same work limit.
 - **Should the search remember a failed check for the whole group?** Here it doesn't. If each of 20 rows can be mended in two ways, and their total can't be read at all, the answer is `:out_of_work`, though the total alone rules the page out. Remembering would cost memory and time on each step.
@@ -21,10 +20,11 @@
 7. When there's a runner-up, looking at the position that I'm pointed to rules out it or the best record. I'm never pointed to a position where no character could suit the format.
 8. The checks that I'm told stand in the way really can't all pass.
 9. My own check is never given a text that doesn't fit its field's format.
+10. An IBAN or a GS1 code that I'm given has a length that such a code can have.
 
 ## Other rules that a user would notice
 - Every check digit scheme but `:icao` skips spaces and hyphens. Letters have to be capitals, and a code of fewer than two characters never passes.
-- `:icao` passes a code that's all `<`, as an unused field is. `:iban` doesn't know each country's length.
+- `:icao` passes a code that's all `<`, as an unused field is.
 - A date with a two-digit year can't be in a range or an order, since its century is unknown. The year 00 is a leap year.
 - A decimal may leave out the 0 before its point, and may not have a plus sign. A blank field isn't 0, so it fails any sum, range or order.
 - Two texts with the same value, such as " 5" and "05", are different records, and so are rivals.

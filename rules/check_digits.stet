@@ -1,5 +1,7 @@
 // Check digit schemes. Each tests a whole code, with its check digits in their usual place.
 
+import ./code_lengths { has_right_length }
+
 // All but `icao` skip spaces and hyphens, since codes are often printed in groups.
 pub type Scheme =
   // Payment cards and IMEIs.
@@ -25,6 +27,7 @@ pub fn Scheme.passes(self, code: Str) -> Bool {
 
   // A check digit needs something to check. Otherwise a blank would pass, with a sum of 0.
   if symbols.size < 2 { return false }
+  if not has_right_length(self, symbols) { return false }
 
   remainder = match self {
     :luhn => luhn_remainder(symbols)
@@ -48,7 +51,8 @@ fn Weighting.remainder(self, digits: [Int]) -> Int {
   remainder
 }
 
-// These return none for a code that has a character where their scheme doesn't allow it.
+// These take a code of a right length. They return none if it has a character where their scheme
+// doesn't allow it.
 
 fn luhn_remainder(symbols: [Char]) -> Int? {
   var total = 0
@@ -60,7 +64,6 @@ fn luhn_remainder(symbols: [Char]) -> Int? {
 }
 
 fn isbn10_remainder(symbols: [Char]) -> Int? {
-  if symbols.size != 10 { return none }
   var digits = try digits_of(symbols[..9])
   digits.push(if symbols[9] == 'X' { 10 } else { try symbols[9].to_digit(10) })
   isbn10_weighting.remainder(digits)

@@ -47,7 +47,7 @@ test "a character that a scheme doesn't know is never skipped" {
 test "an account has exactly one pair of IBAN check digits" {
   for account in 100..200 {
     expect List
-        .filled_by(100, pair => "DE{pair.zero_pad(2)}{account}")
+        .filled_by(100, pair => "DE{pair.zero_pad(2)}{account.zero_pad(18)}")
         .count(code => Scheme.iban.passes(code))
       == 1
   }
