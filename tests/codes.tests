@@ -55,3 +55,21 @@ test "a code of a right length is accepted" {
   expect choose(form_for(scheme), scan_of(code), margin: 2000).verdict is :accepted(choice)
     and choice.best.fields.get("code") == code
 }
+
+test "doubts that can't give a code a right length cost no work" {
+  (scheme, code) = each(
+    (Scheme.iban, "DE8937040044053201300"),
+    (Scheme.iban, "ZZ22370400440532013000"),
+    (Scheme.gs1, "03600029145"),
+    (Scheme.isbn10, "0-306-40615"),
+  )
+
+  var scan = scan_of(code)
+  for index, char in code.char_list() {
+    if char == 'D' { scan.offer("code", index, 'O', score: -500) }
+    if not char.is_digit() { continue }
+    for other in "0123456789".chars { scan.offer("code", index, other, score: -1000) }
+  }
+
+  expect blames_the_code(choose(form_for(scheme), scan, margin: 2000, work_limit: each(100, 0)))
+}
