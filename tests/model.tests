@@ -3,8 +3,8 @@
 
 import random
 import readings { Check, Choice, Form, Format, Obstacle, Position, Reading, Report, Scan, choose }
-import ./plain_rules { Rule, fits, is_odd, suits }
-import ./random_pages { Page, dense_page, large_page, varied_page }
+import ./plain_rules { Rule, fits, has_right_length, is_odd, suits }
+import ./random_pages { Page, coded_page, dense_page, large_page, varied_page }
 
 // A record is a text for each field, and each has its score.
 type Records = Map<List<Text>, Int>
@@ -112,6 +112,17 @@ fn expect_right_obstacle(obstacle: Obstacle, page: Page, records: Records) {
     expect not fields.all(at => fits(page.fields[at].format, texts[at]))
       or not rules.all(rule => rule.holds(page.fields, texts))
   }
+}
+
+// The checks whose code has a wrong length, whichever suitable characters are chosen.
+fn wrong_lengths(page: Page, records: Records) -> List<Rule> {
+  page.rules.filter(rule => {
+    :check_digit(scheme, fields) = rule else return false
+    not records.any((texts, _) => {
+      has_right_length(scheme, fields.map(at => texts[at]).join(""))
+        and fields.all(at => plain_rules.all_suit(page.fields[at].format, texts[at]))
+    })
+  })
 }
 
 // The best score of each character that suits a position.
@@ -253,6 +264,7 @@ fn expect_agreement(page: Page, margin: Int) -> List<Text> {
   records = offered_records(page)
   var valid = copy records
   valid.retain((texts, _) => is_valid(page, texts))
+  misfits = wrong_lengths(page, records)
 
   [0, 1, 2, 5, 20, enough_work].map(work_limit => {
     report = choose(form, scan, margin, work_limit)
@@ -260,6 +272,16 @@ fn expect_agreement(page: Page, margin: Int) -> List<Text> {
     expect_right_position(report, page)
     if report.verdict is :no_valid_reading(obstacle) {
       expect_right_obstacle(obstacle, page, records)
+    }
+
+    // A code of the wrong length is found with no work, unless a hopeless position is found first.
+    // One that has the same field twice may be left to the search.
+    if misfits.any(rule => Set.of(rule.fields()).size == rule.fields().size)
+        and not page.indexes().any(field => is_hopeless(page, field)) {
+      expect report.verdict is :no_valid_reading(obstacle)
+        and obstacle.checks is [only]
+        and misfits.any(rule => check_of(page, rule).name == only)
+        and report.work == 0
     }
 
     expect report.work <= work_limit
@@ -277,13 +299,14 @@ fn expect_agreement(page: Page, margin: Int) -> List<Text> {
   })
 }
 
-type Style = dense | varied | large
+type Style = dense | varied | large | coded
 
 fn random_page(edit rng: random.Rng, style: Style) -> Page {
   match style {
     :dense => dense_page(edit rng)
     :varied => varied_page(edit rng)
     :large => large_page(edit rng)
+    :coded => coded_page(edit rng)
   }
 }
 
@@ -314,8 +337,12 @@ test "a report doesn't depend on the order in which things were offered" (style:
 }
 
 test "the pages of each style reach every kind of verdict" {
-  (style, pages, least) =
-    each((Style.dense, 300, 50), (Style.varied, 300, 30), (Style.large, 100, 10))
+  (style, pages, least) = each(
+    (Style.dense, 300, 50),
+    (Style.varied, 300, 30),
+    (Style.large, 100, 10),
+    (Style.coded, 300, 5),
+  )
   var counts = Map<Text, Int>()
   for seed in 0..pages {
     for kind in try_page(style, u64(seed)) { counts.increment(kind) }

@@ -45,17 +45,21 @@ fn value_of_end(field: Field, end: Str) -> Int {
 }
 
 pub fn fits(format: Format, text: Str) -> Bool {
+  all_suit(format, text) and match format {
+    :pattern(pattern) => text.char_count() == pattern.char_count()
+    :one_of(words) => words.has(text)
+    :decimal(_) | :decimal_comma(_) | :date(_) => value(format, text) is not none
+    else => true
+  }
+}
+
+pub fn all_suit(format: Format, text: Str) -> Bool {
   chars = text.char_list()
   for index, char in chars {
     if not suits(format, char, index, chars.size) { return false }
   }
 
-  match format {
-    :pattern(pattern) => chars.size == pattern.char_count()
-    :one_of(words) => words.has(text)
-    :decimal(_) | :decimal_comma(_) | :date(_) => value(format, text) is not none
-    else => true
-  }
+  true
 }
 
 const digits = "0123456789"

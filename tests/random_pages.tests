@@ -44,7 +44,7 @@ pub fn varied_page(edit rng: random.Rng) -> Page {
   var original = Original {}
   for _ in 0..rng.between(1, 5) { original.add_sample(edit rng) }
   for _ in 0..rng.below(6) { original.add_rule(edit rng) }
-  original.scanned(edit rng)
+  original.scanned(edit rng, any_misreadings)
 }
 
 // So many checks that most of the fields are in one group.
@@ -52,7 +52,17 @@ pub fn large_page(edit rng: random.Rng) -> Page {
   var original = Original {}
   for _ in 0..rng.between(8, 16) { original.add_sample(edit rng) }
   for _ in 0..rng.between(15, 40) { original.add_rule(edit rng) }
-  original.scanned(edit rng)
+  original.scanned(edit rng, any_misreadings)
+}
+
+// A code whose scheme fixes its length, among other fields. Many of the doubts could change its
+// length or its country.
+pub fn coded_page(edit rng: random.Rng) -> Page {
+  var original = Original {}
+  for _ in 0..rng.below(3) { original.add_sample(edit rng) }
+  for _ in 0..rng.below(3) { original.add_rule(edit rng) }
+  original.add_code(edit rng)
+  original.scanned(edit rng, "   --01589BDEKNOS")
 }
 
 // A page before it's scanned. Nearly all of its rules hold, or most pages would have no reading.
@@ -92,6 +102,30 @@ fn Original.add_field(edit self, format: Format, text: Str) -> Int {
 fn Original.add_sample(edit self, edit rng: random.Rng) {
   (format, texts) = pick(edit rng, samples)
   _ = @add_field(format, pick(edit rng, texts))
+}
+
+const codes: List<(Scheme, Text)> = [
+  (:gs1, "96385074"),
+  (:gs1, "978-0-306-40615-7"),
+  (:isbn10, "0-8044-2957-X"),
+  (:iban, "NO9386011117947"),
+  (:iban, " B-E68 5390 0754 7034"),
+  (:iban, "DK5000400440116243"),
+]
+
+// The code is cut into fields, some of which refuse spaces and hyphens. It may be a little short or
+// long.
+fn Original.add_code(edit self, edit rng: random.Rng) {
+  (scheme, code) = pick(edit rng, codes)
+  text = pick(edit rng, [code, code, code, code[..code.size - 1], "{code}1", "1{code}"])
+  cuts = [0, rng.below(3), rng.below(5), rng.below(text.size), text.size].sorted()
+  fields = List.filled_by(cuts.size - 1, at => {
+    piece = text[cuts[at]..cuts[at + 1]]
+    is_strict = rng.chance(0.3) and not piece.has(' ') and not piece.has('-')
+    @add_field(if is_strict { :characters("0123456789BDEKNOSX") } else { :anything }, piece)
+  })
+
+  @rules.push(:check_digit(scheme, fields))
 }
 
 // Up to three fields, which may repeat.
@@ -154,11 +188,11 @@ fn Original.with_total(edit self, parts: [Int], minus: [Int]) -> Rule {
   :sum(parts, @add_field(:decimal(2), text), minus)
 }
 
-const misreadings = "01234567890123456789 .,-/<ABERSUZaz~£é中😀"
+const any_misreadings = "01234567890123456789 .,-/<ABERSUZaz~£é中😀"
 const most_combinations = 150
 
 // The scanner offers the right character nearly everywhere, but may rank it below many others.
-fn Original.scanned(self, edit rng: random.Rng) -> Page {
+fn Original.scanned(self, edit rng: random.Rng, misreadings: Str) -> Page {
   spread = [4, 40, 1 << 32][rng.below(3)]
   var offered = @texts.map(text => text.chars.map(char => {
     List.filled(1, Alternative(char, rng.below(spread) - spread / 2))
