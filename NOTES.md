@@ -24,6 +24,7 @@
 
 ## Other rules that a user would notice
 - Every check digit scheme but `:icao` skips spaces and hyphens. Letters have to be capitals, and a code of fewer than two characters never passes.
+- A character that doesn't suit its field's format, such as a space among `:digits`, can't give a code a right length. A check that reads one field twice may take work to find that its length is wrong.
 - `:icao` passes a code that's all `<`, as an unused field is.
 - A date with a two-digit year can't be in a range or an order, since its century is unknown. The year 00 is a leap year.
 - A decimal may leave out the 0 before its point, and may not have a plus sign. A blank field isn't 0, so it fails any sum, range or order.

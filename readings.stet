@@ -16,6 +16,7 @@ import ./rules/forms
 import ./scans
 import ./search/groups { Group }
 import ./search/inspection { position_to_inspect }
+import ./search/screening
 import ./search/search { Search, reject_everything, runner_up_differs }
 import ./search/slots
 import ./search/splitting { split }
@@ -186,6 +187,13 @@ pub fn choose(
     proof a_hopeless_position_leaves_no_record(form, page, unreadable.position, obstacle)
     inspect = if unreadable.can_be_mended { some(unreadable.position) } else { none }
     return Report { verdict: :no_valid_reading(obstacle), inspect, work: 0 }
+  }
+
+  for group in parts {
+    failed = [screening.wrong_length_in(group) else continue]
+    obstacle = obstacle_of(failed)
+    proof a_group_stops_the_page(form, page, group, failed, obstacle)
+    return Report { verdict: :no_valid_reading(obstacle), inspect: none, work: 0 }
   }
 
   searches = standing.run(parts, work_limit)

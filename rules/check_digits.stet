@@ -1,6 +1,6 @@
 // Check digit schemes. Each tests a whole code, with its check digits in their usual place.
 
-import ./code_lengths { has_right_length }
+import ./code_lengths { has_right_length, is_right_length, is_separator, symbols_in }
 
 // All but `icao` skip spaces and hyphens, since codes are often printed in groups.
 pub type Scheme =
@@ -23,7 +23,10 @@ const isbn10_weighting = Weighting { weights: [1, 2, 3, 4, 5, 6, 7, 8, 9, 10], m
 const icao_weights = [7, 3, 1]
 
 pub fn Scheme.passes(self, code: Str) -> Bool {
-  symbols = code.chars.filter(char => self is :icao or char is not ' ' | '-')
+  claim if result { is_right_length(self, symbols_in(code.chars.remaining())) }
+
+  symbols = code.chars.filter(char => self is :icao or not is_separator(char))
+  prove self is :icao or symbols == symbols_in(code.chars.remaining())
 
   // A check digit needs something to check. Otherwise a blank would pass, with a sum of 0.
   if symbols.size < 2 { return false }

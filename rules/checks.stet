@@ -1,7 +1,9 @@
 // The checks that a record has to pass, each on the texts of one or more fields.
 
 import big { Integer }
+import ../pages { chars_of }
 import ./check_digits { Scheme }
+import ./code_lengths { is_right_length, symbols_in }
 import ./formats { Format, Matcher }
 
 // The name describes the check to a person.
@@ -50,11 +52,39 @@ pub fn format_check(field: Str) -> Check {
   Check { name: "format of {field}", fields: [field], rule: :format }
 }
 
+// This isn't a method, so that the package's users don't see it.
+pub fn scheme_of(check: Check) -> Scheme? {
+  if check.rule is :check_digit(scheme) { scheme } else { none }
+}
+
 pub spec fn Check.is_format(self) -> Bool { @rule is :format }
+
+// If it's a check digit, these texts spell a code of a length that its scheme allows.
+pub spec fn Check.allows_length_of(self, texts: [Text]) -> Bool {
+  if @rule is :check_digit(scheme) {
+    is_right_length(scheme, symbols_in(code_in(texts)))
+  } else {
+    true
+  }
+}
+
+pub spec fn code_in(texts: [Text]) -> [Char] { texts.flat_map(text => chars_of(text)) }
+
+proof fn joining_keeps_the_chars(texts: [Text]) {
+  claim is_utf8(texts.join(""))
+  claim if pages.is_a_text(texts.join("")) { chars_of(texts.join("")) == code_in(texts) }
+
+  if texts.size > 0 {
+    earlier = texts[..texts.size - 1]
+    joining_keeps_the_chars(earlier)
+    pages.chars_of_both(earlier.join(""), texts[texts.size - 1])
+  }
+}
 
 // There's a matcher and a text for each of the check's fields.
 internal fn Check.passes(self, matchers: [Frozen<Matcher>], texts: [Text]) -> Bool {
   claim if @is_format() { result == matchers[0].accepts(texts[0]) }
+  claim if result { @allows_length_of(texts) } by { joining_keeps_the_chars(texts) }
 
   match @rule {
     :format => matchers[0].fits(texts[0])

@@ -36,12 +36,110 @@ fn by_country(rows: [(Size, Text)]) -> Map<(Char, Char), Size> {
   lengths
 }
 
-// The symbols are a code's characters, less the spaces and hyphens that its scheme skips.
-internal fn has_right_length(scheme: Scheme, symbols: [Char]) -> Bool {
+pub fn is_separator(char: Char) -> Bool { char is ' ' | '-' }
+
+// The symbols are a code's characters, less the separators that its scheme skips.
+pub fn has_right_length(scheme: Scheme, symbols: [Char]) -> Bool {
+  claim result == is_right_length(scheme, symbols)
+
   match scheme {
     :gs1 => gs1_lengths.has(symbols.size)
     :isbn10 => symbols.size == isbn10_length
-    :iban => symbols is [first, second, ..] and iban_lengths.get((first, second)) == symbols.size
+    :iban =>
+      symbols is ['A'..='Z', _, ..] and iban_lengths.get((symbols[0], symbols[1])) == symbols.size
     :luhn | :icao | :weighted(_) => true
   }
+}
+
+// Whether some choice of one character at each position has a right length. It takes one pass,
+// however many choices there are.
+pub fn could_have_right_length(scheme: Scheme, positions: [List<Char>]) -> Bool {
+  claim every code: List<Char> {
+    if is_choice_of(positions, code) and is_right_length(scheme, symbols_in(code)) { result }
+  }
+
+  var needs: Set<Need> = match scheme {
+    :gs1 => Set.of(gs1_lengths.map(length => Need.symbols(length)))
+    :isbn10 => Set.of([Need.symbols(isbn10_length)])
+    :iban => Set.of([Need.country])
+    :luhn | :icao | :weighted(_) => return true
+  }
+
+  for at, offered in positions {
+    invariant every code: List<Char> {
+      if is_choice_of(positions, code) and is_right_length(scheme, symbols_in(code)) {
+        any need in needs { need.is_met_by(symbols_in(code[at..])) }
+      }
+    }
+
+    needs = needs_after(needs, offered)
+  }
+
+  needs.has(:symbols(0))
+}
+
+// What the rest of a code has to hold, for the whole to have a right length.
+type Need =
+  // An IBAN's two letters, and then as many symbols as that country takes.
+  | country
+  // The same, once this first letter has been read.
+  | rest_of_country(Char)
+  | symbols(Int)
+
+fn needs_after(needs: Set<Need>, offered: [Char]) -> Set<Need> {
+  claim every need in needs {
+    every char in offered {
+      if need.after(char) is some(rest) { result.has(rest) }
+    }
+  }
+
+  var next = Set<Need>()
+  for need in needs {
+    for char in offered {
+      if need.after(char) is some(rest) { next.add(rest) }
+    }
+  }
+
+  next
+}
+
+// It's none if no code that has this character next could have a right length.
+fn Need.after(self, char: Char) -> Need? {
+  if is_separator(char) { return self }
+  match self {
+    :country => if char is 'A'..='Z' { :rest_of_country(char) } else { none }
+    :rest_of_country(first) => :symbols((try iban_lengths.get((first, char))) - 2)
+    :symbols(count) => if count > 0 { :symbols(count - 1) } else { none }
+  }
+}
+
+// Claims are written in these terms.
+
+pub spec fn symbols_in(code: [Char]) -> [Char] { code.filter(char => not is_separator(char)) }
+
+pub spec fn is_choice_of(positions: [List<Char>], code: [Char]) -> Bool {
+  code.size == positions.size and every at, char in code { positions[at].has(char) }
+}
+
+pub spec fn is_right_length(scheme: Scheme, symbols: [Char]) -> Bool {
+  match scheme {
+    :gs1 => any length in gs1_lengths { symbols.size == length }
+    :isbn10 => symbols.size == isbn10_length
+    :iban => Need.country.is_met_by(symbols)
+    :luhn | :icao | :weighted(_) => true
+  }
+}
+
+spec fn Need.is_met_by(self, symbols: [Char]) -> Bool {
+  match self {
+    :country =>
+      symbols is ['A'..='Z', _, ..] and is_iban_length(symbols[0], symbols[1], symbols.size)
+    :rest_of_country(first) =>
+      symbols is [second, ..] and is_iban_length(first, second, symbols.size + 1)
+    :symbols(count) => symbols.size == count
+  }
+}
+
+spec fn is_iban_length(first: Char, second: Char, length: Int) -> Bool {
+  iban_lengths.get((first, second)) is some(listed) and listed == length
 }

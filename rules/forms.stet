@@ -145,3 +145,12 @@ pub proof fn accepted_fields_fit(form: Form, texts: [Text], index: Size) {
   require form.accepts(texts), index < texts.size
   claim form.matchers[index].accepts(texts[index])
 }
+
+// A code that passes its check digit has a length that such a code can have.
+pub proof fn accepted_codes_have_right_lengths(constraint: Constraint, texts: [Text]) {
+  require constraint.accepts(texts)
+  claim constraint.check.allows_length_of(texts)
+
+  prove constraint.passes(texts) returns _
+  prove constraint.check.passes(constraint.matchers, texts)
+}

@@ -4,6 +4,7 @@
 // options.
 
 import ../pages { chars_of, same_chars_same_text }
+import ../rules/checks { code_in }
 import ../rules/forms { Constraint }
 import ../scans { Alternative }
 import ./slots { Slot }
@@ -20,6 +21,7 @@ pub type Link {
   claim every span in @spans {
     every slot in span.start..span.end { @scope.has(slot) }
   }
+  claim @scope.map(slot => Int(slot)) == slots_in(@spans)
 
 // The spans are keyed by a field's index in the form.
 pub data Group { slots: List<Slot> = [], spans: Map<Size, Span> = Map(), links: List<Link> = [] }
@@ -94,6 +96,10 @@ fn Group.passes(self, link: Link, ranks: [Size]) -> Bool {
 
 // Claims about a search are written in these terms.
 
+spec fn slots_in(spans: [Span]) -> [Int] {
+  spans.flat_map(span => range_list(span.start, span.end))
+}
+
 pub spec fn Link.is_placed_by(self, spans: Map<Size, Span>) -> Bool {
   @spans.size == @constraint.fields.size
     and every at, field in @constraint.fields { spans.get(field) == @spans[at] }
@@ -151,6 +157,24 @@ pub proof fn verdict_on_spelling(group: Group, link: Link, ranks: [Size], texts:
     prove every at in 0..texts.size { other[at] == texts[at] } by {
       same_chars_same_text(other[at], texts[at])
     }
+  }
+}
+
+// Joined together, a link's texts have a character for each slot of its scope.
+pub proof fn the_scope_spells_the_code(group: Group, link: Link, ranks: [Size], texts: [Text]) {
+  require group.spells(link, ranks, texts)
+  claim code_in(texts) == link.scope.map(slot => group.option_at(slot, ranks).char)
+
+  spans_spell_the_code(group, link.spans, ranks, texts)
+}
+
+proof fn spans_spell_the_code(group: Group, spans: [Span], ranks: [Size], texts: [Text]) {
+  require texts.size == spans.size
+  require every at, span in spans { chars_of(texts[at]) == group.spelling(span, ranks) }
+  claim code_in(texts) == slots_in(spans).map(slot => group.option_at(slot, ranks).char)
+
+  if spans.size > 0 {
+    spans_spell_the_code(group, spans[..spans.size - 1], ranks, texts[..spans.size - 1])
   }
 }
 

@@ -59,7 +59,7 @@ pub fn large_page(edit rng: random.Rng) -> Page {
 // length or its country.
 pub fn coded_page(edit rng: random.Rng) -> Page {
   var original = Original {}
-  for _ in 0..rng.below(3) { original.add_sample(edit rng) }
+  for _ in 0..rng.between(1, 2) { original.add_sample(edit rng) }
   for _ in 0..rng.below(3) { original.add_rule(edit rng) }
   original.add_code(edit rng)
   original.scanned(edit rng, "   --01589BDEKNOS")
