@@ -4,7 +4,7 @@
 import random
 import readings { Check, Choice, Form, Format, Obstacle, Position, Reading, Report, Scan, choose }
 import ./plain_rules { Rule, fits, has_right_length, is_odd, suits }
-import ./random_pages { Page, coded_page, dense_page, large_page, varied_page }
+import ./random_pages { Page, coded_page, dense_page, large_page, marred_page, varied_page }
 
 // A record is a text for each field, and each has its score.
 type Records = Map<List<Text>, Int>
@@ -123,6 +123,42 @@ fn wrong_lengths(page: Page, records: Records) -> List<Rule> {
         and fields.all(at => plain_rules.all_suit(page.fields[at].format, texts[at]))
     })
   })
+}
+
+// What rules a page out by itself.
+data Faults {
+  wrong_lengths: List<Rule>,
+  // The fields that have no reading that fits.
+  unreadable: List<Int>,
+  // The work of trying every reading of each field by itself.
+  work_apart: Int,
+}
+
+fn faults_of(page: Page, records: Records) -> Faults {
+  readings = page.indexes().map(field => Set.of(records.map((texts, _) => texts[field])).keys())
+  Faults {
+    wrong_lengths: wrong_lengths(page, records),
+    unreadable: page.indexes()
+      .filter(field => not readings[field].any(text => fits(page.fields[field].format, text))),
+    work_apart: readings.sum(texts => max(texts.size - 1, 0)),
+  }
+}
+
+fn expect_faults_come_first(report: Report, work_limit: Int, page: Page, faults: Faults) {
+  // A code that has the same field twice may be left to the search.
+  is_plainly_wrong =
+    faults.wrong_lengths.any(rule => Set.of(rule.fields()).size == rule.fields().size)
+  if not is_plainly_wrong and faults.unreadable.is_empty() { return }
+
+  most_work = if is_plainly_wrong { 0 } else { faults.work_apart }
+  expect report.work <= most_work
+  if report.verdict is :out_of_work(none) and work_limit < most_work { return }
+
+  reasons = faults.wrong_lengths.map(rule => check_of(page, rule).name)
+    + names_of(page, faults.unreadable).map(name => "format of {name}")
+  expect report.verdict is :no_valid_reading(obstacle)
+    and obstacle.checks is [only]
+    and reasons.has(only)
 }
 
 // The best score of each character that suits a position.
@@ -264,7 +300,7 @@ fn expect_agreement(page: Page, margin: Int) -> List<Text> {
   records = offered_records(page)
   var valid = copy records
   valid.retain((texts, _) => is_valid(page, texts))
-  misfits = wrong_lengths(page, records)
+  faults = faults_of(page, records)
 
   [0, 1, 2, 5, 20, enough_work].map(work_limit => {
     report = choose(form, scan, margin, work_limit)
@@ -274,16 +310,7 @@ fn expect_agreement(page: Page, margin: Int) -> List<Text> {
       expect_right_obstacle(obstacle, page, records)
     }
 
-    // A code of the wrong length is found with no work, unless a hopeless position is found first.
-    // One that has the same field twice may be left to the search.
-    if misfits.any(rule => Set.of(rule.fields()).size == rule.fields().size)
-        and not page.indexes().any(field => is_hopeless(page, field)) {
-      expect report.verdict is :no_valid_reading(obstacle)
-        and obstacle.checks is [only]
-        and misfits.any(rule => check_of(page, rule).name == only)
-        and report.work == 0
-    }
-
+    expect_faults_come_first(report, work_limit, page, faults)
     expect report.work <= work_limit
     if kind is "out of work" | "accepted early" {
       expect report.work == work_limit and work_limit < enough_work
@@ -299,7 +326,7 @@ fn expect_agreement(page: Page, margin: Int) -> List<Text> {
   })
 }
 
-type Style = dense | varied | large | coded
+type Style = dense | varied | large | coded | marred
 
 fn random_page(edit rng: random.Rng, style: Style) -> Page {
   match style {
@@ -307,6 +334,7 @@ fn random_page(edit rng: random.Rng, style: Style) -> Page {
     :varied => varied_page(edit rng)
     :large => large_page(edit rng)
     :coded => coded_page(edit rng)
+    :marred => marred_page(edit rng)
   }
 }
 
@@ -342,6 +370,7 @@ test "the pages of each style reach every kind of verdict" {
     (Style.varied, 300, 30),
     (Style.large, 100, 10),
     (Style.coded, 300, 5),
+    (Style.marred, 300, 5),
   )
   var counts = Map<Text, Int>()
   for seed in 0..pages {

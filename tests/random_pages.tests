@@ -65,6 +65,19 @@ pub fn coded_page(edit rng: random.Rng) -> Page {
   original.scanned(edit rng, "   --01589BDEKNOS")
 }
 
+// Amounts and dates whose characters suit their positions, but often don't fit together.
+pub fn marred_page(edit rng: random.Rng) -> Page {
+  var original = Original {}
+  wanted = samples.filter(((format, _)) => format is :decimal(_) | :decimal_comma(_) | :date(_))
+  for _ in 0..rng.between(2, 4) {
+    (format, texts) = pick(edit rng, wanted)
+    _ = original.add_field(format, pick(edit rng, texts))
+  }
+
+  for _ in 0..rng.between(1, 4) { original.add_rule(edit rng) }
+  original.scanned(edit rng, "0139", lost_one_in: 4)
+}
+
 // A page before it's scanned. Nearly all of its rules hold, or most pages would have no reading.
 data Original { fields: List<Field> = [], rules: List<Rule> = [], texts: List<Text> = [] }
 
@@ -192,7 +205,7 @@ const any_misreadings = "01234567890123456789 .,-/<ABERSUZaz~£é中😀"
 const most_combinations = 150
 
 // The scanner offers the right character nearly everywhere, but may rank it below many others.
-fn Original.scanned(self, edit rng: random.Rng, misreadings: Str) -> Page {
+fn Original.scanned(self, edit rng: random.Rng, misreadings: Str, lost_one_in: Size = 15) -> Page {
   spread = [4, 40, 1 << 32][rng.below(3)]
   var offered = @texts.map(text => text.chars.map(char => {
     List.filled(1, Alternative(char, rng.below(spread) - spread / 2))
@@ -211,7 +224,7 @@ fn Original.scanned(self, edit rng: random.Rng, misreadings: Str) -> Page {
       alternatives.push(Alternative(char, rng.below(spread) - spread / 2))
     }
 
-    if rng.below(15) == 0 { alternatives.remove(0) }
+    if rng.below(lost_one_in) == 0 { alternatives.remove(0) }
     if rng.below(100) == 0 { alternatives.clear() }
   }
 

@@ -1,6 +1,7 @@
 // Pages with a field that has no reading that fits its format, among others that have to be mended.
 
-import readings { Check, Field, Form, Obstacle, Report, Scan, choose }
+import random
+import readings { Alternative, Check, Field, Form, Format, Obstacle, Report, Scan, choose }
 
 fn blames_only(report: Report, field: Str) -> Bool {
   report.verdict == :no_valid_reading(Obstacle { fields: [field], checks: ["format of {field}"] })
@@ -40,4 +41,39 @@ test "a date that can't be read is found, though each of twenty others can be me
   scan.set_text("date 20", "30/02/2028")
   form = Form(names.map(name => Field(name, :date("DD/MM/YYYY"))), [Check.in_order(names)])
   expect blames_only(choose(form, scan, margin: 2000), "date 20")
+}
+
+// The first text doesn't fit, but some mixes of it and the second do. No mix of the last two fits.
+const spoiled: List<(Format, [Text; 4])> = [
+  (:decimal(2), ["1,,00", "21.50", "12000", "-,,5 "]),
+  (:date("DD/MM/YYYY"), ["31/04/2027", "30/05/2028", "30/02/2028", "41/22/2027"]),
+  (:one_of(["AAA", "BBB", "ABB", "BCC"]), ["BAA", "ABB", "BAA", "BAC"]),
+]
+
+fn mix_of(first: Str, second: Str) -> List<List<Alternative>> {
+  List.filled_by(first.size, at => [
+    Alternative(Char(first[at]), 0),
+    Alternative(Char(second[at]), -100 - at),
+  ])
+}
+
+fn anything_goes(_texts: [Text]) -> Bool { true }
+
+test "the work of mending other fields only adds to that of finding an unreadable one" (seed: u64) {
+  var rng = random.new(seed), fields = List<Field>(), scan = Scan(), work_apart = 0
+  count = rng.between(1, 30)
+  culprit = rng.below(count)
+  for row in 0..count {
+    (format, texts) = spoiled[rng.below(spoiled.size)]
+    field = Field("row {row}", format)
+    positions = if row == culprit { mix_of(texts[2], texts[3]) } else { mix_of(texts[0], texts[1]) }
+    var alone = Scan()
+    alone.set(field.name, positions)
+    work_apart += choose(Form([field]), alone, margin: 0).work
+    scan.set(field.name, positions)
+    fields.push(field)
+  }
+
+  form = Form(fields, [Check.custom("all", fields.map(field => field.name), anything_goes)])
+  expect blames_only(choose(form, scan, margin: 0, work_limit: work_apart), "row {culprit}")
 }
