@@ -15,8 +15,8 @@ import ./rules/formats
 import ./rules/forms
 import ./scans
 import ./search/groups { Group }
-import ./search/inspection { position_to_inspect }
-import ./search/screening
+import ./search/inspection { position_in_unsearched, position_to_inspect }
+import ./search/screening { Screening, screen }
 import ./search/search { Search, reject_everything, runner_up_differs }
 import ./search/slots
 import ./search/splitting { split }
@@ -189,14 +189,23 @@ pub fn choose(
     return Report { verdict: :no_valid_reading(obstacle), inspect, work: 0 }
   }
 
-  for group in parts {
-    failed = [screening.wrong_length_in(group) else continue]
-    obstacle = obstacle_of(failed)
-    proof a_group_stops_the_page(form, page, group, failed, obstacle)
-    return Report { verdict: :no_valid_reading(obstacle), inspect: none, work: 0 }
+  Screening { finding, work } = screen(form, page, parts, work_limit)
+  match finding {
+    :clear => {}
+    :fault(failed, group) => {
+      obstacle = obstacle_of(failed)
+      proof a_group_stops_the_page(form, page, group, failed, obstacle)
+      return Report { verdict: :no_valid_reading(obstacle), inspect: none, work }
+    }
+    // Any other obstacle could blame sound fields, while one may be unreadable.
+    :undecided(index) => return Report {
+      verdict: :out_of_work(none),
+      inspect: position_in_unsearched(parts[index]),
+      work,
+    }
   }
 
-  searches = standing.run(parts, work_limit)
+  searches = standing.run(parts, :settle, work_limit - work)
   Report {
     verdict: judge(form, page, searches, margin),
     inspect: if standing.weakest(searches) is some(index) {
@@ -204,7 +213,7 @@ pub fn choose(
     } else {
       none
     },
-    work: searches.sum(search => search.steps),
+    work: work + searches.sum(search => search.steps),
   }
 }
 

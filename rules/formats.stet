@@ -90,6 +90,15 @@ pub fn Matcher.allows(self, char: Char, index: Int, width: Int) -> Bool {
   }
 }
 
+// Whether a text of this width fits so long as each of its characters is allowed.
+pub fn Matcher.takes_any_mix(self, width: Int) -> Bool {
+  match @format {
+    :anything | :digits | :letters | :characters(_) => true
+    :pattern(_) => @template.size == width
+    :one_of(_) | :decimal(_) | :decimal_comma(_) | :date(_) => false
+  }
+}
+
 // Whether any character at all could stand there. None could in a field of the wrong length.
 pub fn Matcher.allows_something(self, index: Size, width: Size) -> Bool {
   require index < width <= 1 << 48

@@ -45,6 +45,8 @@ pub fn Group.all_slots(self) -> List<Size> {
   List.filled_by(@slots.size, slot => Size(slot))
 }
 
+pub fn Group.first_choices(self) -> List<Size> { List.filled(@slots.size, Size(0)) }
+
 pub fn Group.score(self, ranks: [Size]) -> Int {
   claim result == @exact_score(ranks)
 

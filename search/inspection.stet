@@ -34,12 +34,23 @@ pub fn position_to_inspect(search: Search) -> Position? {
   group = search.group
   slot = try match standing_of(search) {
     :impossible | :solved(:unrivaled) => none
-    :unsolved => closest_call(group, List.filled(group.slots.size, Size(0)))
+    :unsolved => closest_call(group, group.first_choices())
     :solved(:at_least(_)) => closest_call(group, search.found[0].ranks)
     :solved(:exactly(_)) => weakest_difference(group, search.found[0].ranks, search.found[1].ranks)
   }
 
   group.slots[slot].position
+}
+
+// The closest call, in a group whose search the work ran out before.
+pub fn position_in_unsearched(group: Group) -> Position? {
+  claim if any slot in group.slots { slot.options.size > 1 } {
+    any index, slot in group.slots {
+      result == slot.position and is_closest_call(group, group.first_choices(), index)
+    }
+  }
+
+  group.slots[try closest_call(group, group.first_choices())].position
 }
 
 // Any slot where the two differ tells them apart. The one where the scanner backs the best least is

@@ -1,20 +1,73 @@
 // Looks for what rules a page out by itself, before the search can waste work on other doubts.
 
+import ../pages { Page }
 import ../rules/checks { Check, code_in, scheme_of }
 import ../rules/code_lengths {
   could_have_right_length, has_right_length, is_choice_of, is_separator,
 }
-import ../rules/forms
-import ./groups { Group, Link }
+import ../rules/forms { Form, matchers_of }
+import ./groups { Group, Link, the_scope_spells_the_code }
 import ./search { reject_everything }
+import ./splitting { field_alone, is_part_of, is_split_of }
+import ./standing
 
-// A check whose code has a wrong length in every combination.
-pub fn wrong_length_in(group: Group) -> Check? {
-  claim if result is some(check) { reject_everything([check], group) }
+pub data Screening { finding: Finding, work: Int }
 
-  group.links.first_where(link => has_wrong_length(group, link))?.constraint.check
+pub type Finding =
+  // Each field has a reading that fits, and each code can have a right length.
+  | clear
+  // These checks, which are one field's format or one check digit, reject all of some group.
+  | fault(List<Check>, ProofOnly<Group>)
+  // The work ran out on a field of the group at this index.
+  | undecided(Size)
+
+pub fn screen(form: Form, page: Page, groups: [Group], work_limit: Int) -> Screening {
+  require page.size == form.fields.size, work_limit >= 0
+  claim 0 <= result.work <= work_limit
+  claim if result.finding is :undecided(_) { result.work == work_limit }
+  claim if is_split_of(groups, form, page) and result.finding is :fault(failed, group) {
+    is_part_of(group, form, page) and reject_everything(failed, group)
+  }
+
+  for group in groups {
+    link = group.links.first_where(link => has_wrong_length(group, link)) else continue
+    return Screening { finding: :fault([link.constraint.check], proof_only(group)), work: 0 }
+  }
+
+  // Each field is searched by itself, so the ways of mending one never meet those of another.
+  suspects = groups.flat_map(group => misread_fields(form, group))
+  searches = standing.run(
+    suspects.map(field => field_alone(form, page, field) catch _ { panic("the page was split") }),
+    :solve,
+    work_limit,
+  )
+
+  work = searches.sum(search => search.steps)
+  index = standing.weakest(searches) else return Screening { finding: :clear, work }
+  search = searches[index]
+  finding: Finding = match standing.standing_of(search) {
+    :solved(_) => :clear
+    :impossible => :fault(search.failed_checks(), proof_only(search.group))
+    :unsolved => :undecided(
+      groups.find_where(group => group.spans.has(suspects[index]))
+        else panic("each field has a group")
+    )
+  }
+
+  Screening { finding, work }
 }
 
+// The fields whose first choices don't fit their formats.
+fn misread_fields(form: Form, group: Group) -> List<Size> {
+  ranks = group.first_choices()
+  group.spans.filter_map((field, span) => {
+    matcher = matchers_of(form)[field]
+    fits = matcher.takes_any_mix(span.end - span.start) or matcher.fits(group.text(span, ranks))
+    if fits { none } else { field }
+  })
+}
+
+// Whether it's a check digit whose code has a wrong length in every combination.
 fn has_wrong_length(group: Group, link: Link) -> Bool {
   claim every ranks: List<Size> {
     if result and group.has(ranks) { not group.satisfies(link, ranks) }
@@ -38,7 +91,7 @@ fn has_wrong_length(group: Group, link: Link) -> Bool {
     }
   } by {
     if group.has(ranks) and group.spells(link, ranks, texts) {
-      groups.the_scope_spells_the_code(group, link, ranks, texts)
+      the_scope_spells_the_code(group, link, ranks, texts)
       if link.constraint.accepts(texts) {
         forms.accepted_codes_have_right_lengths(link.constraint, texts)
       }

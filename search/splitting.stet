@@ -41,6 +41,17 @@ pub fn split(form: Form, page: Page) -> List<Group> fails Unreadable {
   groups
 }
 
+// A group of just this field, with no check but its format.
+pub fn field_alone(form: Form, page: Page, field: Size) -> Group fails Unreadable {
+  require field < page.size == form.fields.size
+  claim if succeeds { is_part_of(result, form, page) }
+
+  var group = Group {}
+  add_field(edit group, form, page, field)
+  group.links.push(Link(constraints_of(form)[field], group.spans))
+  group
+}
+
 // For each field, the index of its group. Two fields share one if a chain of checks connects them.
 fn group_indexes(form: Form) -> List<Size> {
   claim result.size == form.fields.size

@@ -55,6 +55,16 @@ pub fn standing_of(search: Search) -> Standing {
 // Whether more work could change it.
 pub fn Standing.is_open(self) -> Bool { self is :unsolved | :solved(:at_least(_)) }
 
+// How far to search: until each group has some valid combination, or until the lead is known.
+pub type Goal = solve | settle
+
+fn Standing.falls_short_of(self, goal: Goal) -> Bool {
+  match goal {
+    :solve => self is :unsolved
+    :settle => @is_open()
+  }
+}
+
 // Unsolved groups take turns, so that a hard one can't hide that another is impossible.
 fn strength(search: Search) -> (Int, Int, Int) {
   match standing_of(search) {
@@ -95,13 +105,13 @@ pub fn standing_of_page(searches: [Search]) -> Standing {
   if weakest(searches) is some(index) { standing_of(searches[index]) } else { :solved(:unrivaled) }
 }
 
-// Works on the weakest group until the page is settled or the limit is reached.
-pub fn run(take groups: List<Group>, work_limit: Int) -> List<Search> {
+// Works on the weakest group until the goal or the limit is reached, or a group proves impossible.
+pub fn run(take groups: List<Group>, goal: Goal, work_limit: Int) -> List<Search> {
   claim every search in result { search.is_sound() }
   claim result.size == (old groups).size
     and every index, search in result { identical(search.group, (old groups)[index]) }
   claim result.sum(search => search.steps) <= max(work_limit, 0)
-  claim result.sum(search => search.steps) >= work_limit or is_settled(result)
+  claim result.sum(search => search.steps) >= work_limit or has_reached(result, goal)
 
   // The steps that are counted are the combinations that were tried, after each group's first.
   claim Group.conflict.calls.size == result.size + result.sum(search => search.steps)
@@ -126,7 +136,7 @@ pub fn run(take groups: List<Group>, work_limit: Int) -> List<Search> {
     invariant is_queue_of(turns, searches, except: none)
 
     index = take_turn(edit turns, searches) else break
-    if not standing_of(searches[index]).is_open() { break }
+    if not standing_of(searches[index]).falls_short_of(goal) { break }
     searches[index].step()
     give_turn(edit turns, searches, index)
   }
@@ -184,9 +194,11 @@ spec fn strength_of(search: Search) -> (Int, Int, Int) {
 }
 
 // More work couldn't change how the page stands.
-pub spec fn is_settled(searches: [Search]) -> Bool {
+pub spec fn is_settled(searches: [Search]) -> Bool { has_reached(searches, :settle) }
+
+pub spec fn has_reached(searches: [Search], goal: Goal) -> Bool {
   searches.is_empty() or any index, search in searches {
-    is_weakest(searches, index) and not standing_of(search).is_open()
+    is_weakest(searches, index) and not standing_of(search).falls_short_of(goal)
   }
 }
 

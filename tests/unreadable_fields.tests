@@ -1,7 +1,9 @@
 // Pages with a field that has no reading that fits its format, among others that have to be mended.
 
 import random
-import readings { Alternative, Check, Field, Form, Format, Obstacle, Report, Scan, choose }
+import readings {
+  Alternative, Check, Field, Form, Format, Obstacle, Position, Report, Scan, choose,
+}
 
 fn blames_only(report: Report, field: Str) -> Bool {
   report.verdict == :no_valid_reading(Obstacle { fields: [field], checks: ["format of {field}"] })
@@ -76,4 +78,36 @@ test "the work of mending other fields only adds to that of finding an unreadabl
 
   form = Form(fields, [Check.custom("all", fields.map(field => field.name), anything_goes)])
   expect blames_only(choose(form, scan, margin: 0, work_limit: work_apart), "row {culprit}")
+}
+
+// The amount is out of range, which is plain from the start. The day takes a step to settle.
+fn read_payment(other_day: Char, work_limit: Int) -> Report {
+  form = Form(
+    [Field("amount", :digits), Field("day", :date("YYMMDD"))],
+    [Check.range("amount", high: "5")],
+  )
+  var scan = Scan()
+  scan.set_text("amount", "8")
+  scan.set_text("day", "270231")
+  scan.offer("day", 4, other_day, score: -100)
+  choose(form, scan, margin: 0, work_limit)
+}
+
+test "no other check is blamed until each field is known to be readable" {
+  expect read_payment(each('2', '8'), work_limit: 0)
+    == Report { verdict: :out_of_work(none), inspect: Position { field: "day", index: 4 }, work: 0 }
+  expect blames_only(read_payment('8', work_limit: 1), "day")
+  expect read_payment('2', work_limit: 1) == Report {
+    verdict: :no_valid_reading(Obstacle { fields: ["amount"], checks: ["range of amount"] }),
+    inspect: none,
+    work: 1,
+  }
+}
+
+test "a field that's hard to mend doesn't hide that another is unreadable" {
+  var scan = Scan()
+  scan.set("hard", mix_of(",".repeat(40) + ".00", "1".repeat(40) + ".00"))
+  scan.set("day", mix_of("270231", "270230"))
+  form = Form([Field("hard", :decimal(2)), Field("day", :date("YYMMDD"))])
+  expect blames_only(choose(form, scan, margin: 0, work_limit: 2), "day")
 }
