@@ -1,6 +1,8 @@
 // Patterns with a backslash, which makes the next character stand for itself.
 
+import random
 import readings { Field, Form, Format, Position, Scan, choose }
+import ./plain_rules { fits }
 
 test "a pattern can spell a prefix" {
   form = Form([Field("a", :pattern(`T\A\X-99`))])
@@ -29,3 +31,32 @@ test "a pattern that ends in a lone backslash is refused, and fits nothing" {
 }
 
 test "a date's layout has no escape" { expect Format.date(`DD\MM\YY`).fits(`09\01\27`) }
+
+fn random_text(edit rng: random.Rng, alphabet: Str, size: Size) -> Text {
+  chars = alphabet.char_list()
+  Text.from_chars(List.filled_by(size, _ => chars[rng.below(chars.size)]))
+}
+
+test "any text, with each character escaped, is a pattern that fits it alone" (
+  text: Text,
+  other: Text,
+) {
+  format = Format.pattern(text.chars.map(char => "\\{char}").join(""))
+  expect format.fits(text) and format.fits(other) == (other == text)
+}
+
+test "any pattern fits what its plain version does, or is refused" (seed: u64) {
+  var rng = random.new(seed)
+  pattern = random_text(edit rng, `\\\9AX?é`, rng.below(5))
+  format = Format.pattern(pattern)
+  for _ in 0..50 {
+    text = random_text(edit rng, `\9AX?é1B`, rng.below(4))
+    expect (pattern, text, format.fits(text)) == (pattern, text, fits(format, text))
+  }
+
+  if pattern.replace(`\\`, "").ends_with(`\`) {
+    expect Form([Field("a", format)]) fails _
+  } else {
+    _ = Form([Field("a", format)])
+  }
+}

@@ -46,7 +46,7 @@ fn value_of_end(field: Field, end: Str) -> Int {
 
 pub fn fits(format: Format, text: Str) -> Bool {
   all_suit(format, text) and match format {
-    :pattern(pattern) => text.char_count() == pattern.char_count()
+    :pattern(pattern) => pieces_of(pattern)?.size == text.char_count()
     :one_of(words) => words.has(text)
     :decimal(_) | :decimal_comma(_) | :date(_) => value(format, text) is not none
     else => true
@@ -68,9 +68,15 @@ const capitals = "ABCDEFGHIJKLMNOPQRSTUVWXYZ"
 // Whether a character is worth considering at this index of a field that's so wide.
 pub fn suits(format: Format, char: Char, index: Int, width: Int) -> Bool {
   symbol = match format {
-    :pattern(template) | :date(template) => {
-      if template.char_count() != width { return false }
-      template.char_list()[index]
+    :pattern(pattern) => {
+      pieces = pieces_of(pattern) else return false
+      if pieces.size != width { return false }
+      if pieces[index] is [_, escaped] { return char == escaped }
+      pieces[index][0]
+    }
+    :date(layout) => {
+      if layout.char_count() != width { return false }
+      layout.char_list()[index]
     }
     else => Char('?')
   }
@@ -90,6 +96,20 @@ pub fn suits(format: Format, char: Char, index: Int, width: Int) -> Bool {
   }
 
   alphabet.chars.has(char)
+}
+
+// Cuts a pattern into a piece for each position. It's none if the last is cut short.
+fn pieces_of(pattern: Str) -> List<List<Char>>? {
+  chars = pattern.char_list()
+  var pieces = List<List<Char>>(), start = 0
+  while start < chars.size {
+    end = start + if chars[start] == '\\' { 2 } else { 1 }
+    if end > chars.size { return none }
+    pieces.push(copy chars[start..end])
+    start = end
+  }
+
+  pieces
 }
 
 // A number in thousandths, or a date as YYYYMMDD.

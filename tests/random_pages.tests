@@ -87,6 +87,7 @@ const samples: List<(Format, List<Text>)> = [
   (:letters, ["", "z", "Ab"]),
   (:characters("z£3"), ["", "£3z"]),
   (:pattern("A-9X?"), ["B-8Zé", "Z-30z"]),
+  (:pattern(`\A\9\\9\?`), [`A9\3?`]),
   (:one_of(["EUR", "USD", "EUS", "£", "z", ""]), ["EUR", "USD", "£", ""]),
   (:decimal(0), ["3", " 8", "-13", "1,200"]),
   (:decimal(2), ["3.80", "-.50", "0.00 "]),

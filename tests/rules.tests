@@ -28,6 +28,7 @@ const fitting: List<(Format, Text)> = [
   (:letters, "Az"),
   (:characters("é-Z"), "Zé"),
   (:pattern("A9X?é"), "Z0A-é"),
+  (:pattern(`\A\9\X\?\é\\9`), `A9X?é\0`),
   (:one_of(["AZ", "ZA", "é", ""]), "AZ"),
   (:decimal(0), "1,000,000"),
   (:decimal(1), " -.5"),
