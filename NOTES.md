@@ -2,7 +2,6 @@
 
 ## Open questions about the spec
 - **What if the work runs out on one field's format, while some other check plainly can't pass?** Here that's `:out_of_work`, since the field may be unreadable, and then it has to be blamed alone. The alternative is to name the other check, which is true, but may not be the obstacle that more work would give.
-- **Should a pattern have an escape?** Here it can't ask for a literal 9, A, X or ?, so `:pattern("TAX-99")` fits TB7-12. An escape would change the meaning of patterns that already have that character.
 
 ## Rules that must always hold
 1. A record that I'm given has only characters that my scanner offered at those positions.
@@ -21,6 +20,7 @@
 - A character that doesn't suit its field's format, such as a space among `:digits`, can't give a code a right length. A check that reads one field twice may take work to find that its length is wrong.
 - `:icao` passes a code that's all `<`, as an unused field is.
 - A date with a two-digit year can't be in a range or an order, since its century is unknown. The year 00 is a leap year.
+- A date's layout has no escape, so a backslash there stands for itself.
 - A decimal may leave out the 0 before its point, and may not have a plus sign. A blank field isn't 0, so it fails any sum, range or order.
 - Two texts with the same value, such as " 5" and "05", are different records, and so are rivals.
 - Which of two tied records is called the best doesn't depend on the order in which alternatives were offered.

@@ -11,7 +11,8 @@ pub type Format =
   // Any run of these characters.
   | characters(Text)
   // One character for each of the pattern's: 9 is a digit, A is a capital, X is either of those,
-  // and ? is anything. Every other character stands for itself.
+  // and ? is anything. Every other character stands for itself, as does any that follows a
+  // backslash. Those two take one position.
   | pattern(Text)
   | one_of(List<Text>)
   // A number with exactly this many decimal places, as in -1,234.50. The commas are optional, and
@@ -31,11 +32,21 @@ pub type Matcher {
   pub readonly format: Format,
   alphabet: Set<Char> = Set(),
   // A pattern or a date's layout.
-  template: List<Char> = [],
+  template: List<Symbol> = [],
   words: Set<Text> = Set(),
   // For a width and an index, the characters that the words of that width have there.
   columns: Map<(Int, Int), Set<Char>> = Map(),
 }
+
+// What may stand at one position of a pattern or a date.
+type Symbol =
+  | digit
+  | capital
+  | digit_or_capital
+  | anything
+  | literal(Char)
+  // A backslash that ends a pattern. Nothing matches it.
+  | unfinished
 
 pub fn Matcher.new(format: Format) -> Matcher {
   claim result.format == format
@@ -43,9 +54,39 @@ pub fn Matcher.new(format: Format) -> Matcher {
   match format {
     :anything | :digits | :letters | :decimal(_) | :decimal_comma(_) => Matcher { format }
     :characters(alphabet) => Matcher { format, alphabet: Set.of(alphabet.char_list()) }
-    :pattern(template) | :date(template) => Matcher { format, template: template.char_list() }
+    :pattern(pattern) => Matcher { format, template: symbols_of(pattern) }
+    :date(layout) => Matcher { format, template: layout.chars.map(layout_symbol) }
     :one_of(words) => Matcher { format, words: Set.of(words), columns: columns_of(words) }
   }
+}
+
+fn symbols_of(pattern: Str) -> List<Symbol> {
+  var symbols = List<Symbol>(), is_escaped = false
+  for char in pattern.chars {
+    if is_escaped {
+      symbols.push(:literal(char))
+      is_escaped = false
+    } else if char == '\\' {
+      is_escaped = true
+    } else {
+      symbols.push(pattern_symbol(char))
+    }
+  }
+
+  if is_escaped { symbols.push(:unfinished) }
+  symbols
+}
+
+table pattern_symbol(char: Char) -> Symbol {
+  '9'  => :digit
+  'A'  => :capital
+  'X'  => :digit_or_capital
+  '?'  => :anything
+  else => :literal(char)
+}
+
+fn layout_symbol(char: Char) -> Symbol {
+  if char is 'Y' | 'M' | 'D' { :digit } else { :literal(char) }
 }
 
 fn columns_of(words: [Text]) -> Map<(Int, Int), Set<Char>> {
@@ -82,11 +123,9 @@ pub fn Matcher.allows(self, char: Char, index: Int, width: Int) -> Bool {
     :digits => char.is_digit()
     :letters => char is 'A'..='Z' | 'a'..='z'
     :characters(_) => @alphabet.has(char)
-    :pattern(_) => @symbol_at(index, width) is some(symbol) and matches(symbol, char)
+    :pattern(_) | :date(_) => @symbol_at(index, width) is some(symbol) and symbol.matches(char)
     :one_of(_) => @columns.get((width, index)) is some(column) and column.has(char)
     :decimal(_) | :decimal_comma(_) => char is '0'..='9' | '.' | ',' | '-' | ' '
-    :date(_) => @symbol_at(index, width) is some(symbol)
-      and if symbol is 'Y' | 'M' | 'D' { char.is_digit() } else { char == symbol }
   }
 }
 
@@ -108,25 +147,39 @@ pub fn Matcher.allows_something(self, index: Size, width: Size) -> Bool {
     :anything | :digits | :decimal(_) | :decimal_comma(_) => '0'
     :letters => 'A'
     :characters(alphabet) => alphabet.chars.first()
-    :pattern(_) => @symbol_at(index, width)  // Each symbol matches itself.
+    :pattern(_) | :date(_) => @symbol_at(index, width)?.example()
     :one_of(_) => @columns.get((width, index))?.keys().first()
-    :date(_) => @symbol_at(index, width)
-      .map(symbol => if symbol is 'Y' | 'M' | 'D' { Char('0') } else { symbol })
   }
 
   example is some(char) and @allows(char, index, width)
 }
 
-fn Matcher.symbol_at(self, index: Int, width: Int) -> Char? {
+fn Matcher.symbol_at(self, index: Int, width: Int) -> Symbol? {
   if @template.size == width { @template.get(index) } else { none }
 }
 
-table matches(symbol: Char, char: Char) -> Bool {
-  '9' | _ => char is '0'..='9'
-  'A' | _ => char is 'A'..='Z'
-  'X' | _ => char.is_digit() or char is 'A'..='Z'
-  '?' | _ => true
-  _   | _ => char == symbol
+fn Symbol.matches(self, char: Char) -> Bool {
+  match self {
+    :digit => char.is_digit()
+    :capital => char is 'A'..='Z'
+    :digit_or_capital => char.is_digit() or char is 'A'..='Z'
+    :anything => true
+    :literal(wanted) => char == wanted
+    :unfinished => false
+  }
+}
+
+fn Symbol.example(self) -> Char? {
+  match self {
+    :digit | :digit_or_capital | :anything => '0'
+    :capital => 'A'
+    :literal(char) => char
+    :unfinished => none
+  }
+}
+
+internal fn Format.has_unfinished_escape(self) -> Bool {
+  self is :pattern(pattern) and symbols_of(pattern).has(:unfinished)
 }
 
 // A date's layout has to have one year, one month and one day.

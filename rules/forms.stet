@@ -37,6 +37,7 @@ pub type FormError =
   | duplicate_field(Text)
   | unknown_field(Text)
   | bad_date_layout(Text)
+  | bad_pattern(Text)
   | bad_check(Text, Mistake)
 
 FormError is Shown {
@@ -45,6 +46,7 @@ FormError is Shown {
       :duplicate_field(name) => "two fields are named {name}"
       :unknown_field(name) => "a check names {name}, which isn't a field"
       :bad_date_layout(name) => "the layout of {name} needs one YYYY or YY, one MM and one DD"
+      :bad_pattern(name) => "the pattern of {name} ends in a backslash that has nothing to escape"
       :bad_check(name, mistake) => "the check \"{name}\" {mistake.message}"
     }
   }
@@ -69,6 +71,7 @@ pub fn Form.new(take fields: List<Field>, take checks: List<Check> = []) -> Form
 
     if indexes.has(field.name) { fail :duplicate_field(field.name) }
     if not field.format.is_well_formed() { fail :bad_date_layout(field.name) }
+    if field.format.has_unfinished_escape() { fail :bad_pattern(field.name) }
     indexes[field.name] = index
   }
 

@@ -26,7 +26,7 @@ test "a person is sent to an escaped character that was misread" {
 test "a backslash can stand for itself" { expect Format.pattern(`9\\9`).fits(`1\2`) }
 
 test "a pattern that ends in a lone backslash is refused, and fits nothing" {
-  expect Form([Field("a", :pattern(`99\`))]) fails _
+  expect Form([Field("a", :pattern(`99\`))]) fails :bad_pattern("a")
   expect not Format.pattern(`99\`).fits(each("12", `12\`, ""))
 }
 
@@ -55,7 +55,7 @@ test "any pattern fits what its plain version does, or is refused" (seed: u64) {
   }
 
   if pattern.replace(`\\`, "").ends_with(`\`) {
-    expect Form([Field("a", format)]) fails _
+    expect Form([Field("a", format)]) fails :bad_pattern("a")
   } else {
     _ = Form([Field("a", format)])
   }
