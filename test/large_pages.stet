@@ -50,6 +50,29 @@ fn long_field(width: Size) -> Report {
   choose(form, scan, margin: 0, work_limit: 2 * width)
 }
 
+// Each row has a comma that may be a point, and the total has lost its point.
+fn unreadable_total(rows: Size) -> Report {
+  names = List.filled_by(rows, row => "row {row}")
+  var scan = Scan()
+  for name in names {
+    scan.set_text(name, "1,00")
+    scan.offer(name, 1, '.', score: -100)
+  }
+
+  scan.set("total", doubtful("{rows}00", rows))
+  fields = scan.fields.map((name, _) => Field(name, :decimal(2)))
+  choose(Form(fields, [Check.sum(names, "total")]), scan, margin: 50)
+}
+
+// Each position but the last 34 could be a space, or any digit or capital.
+fn overlong_iban(width: Size) -> Report {
+  offered = " 0123456789ABCDEFGHIJKLMNOPQRSTUVWXYZ".chars.map(char => Alternative(char, 0))
+  var scan = Scan()
+  scan.set("code", List.filled_by(width, at => offered[Int(at >= width - 34)..]))
+  form = Form([Field("code", :anything)], [Check.check_digit(:iban, ["code"])])
+  choose(form, scan, margin: 50)
+}
+
 fn timed<E>(name: Str, is_right: fn() -> Bool fails E) {
   start = Clock.monotonic()
   if not is_right() { panic("a wrong answer for {name}") }
@@ -75,5 +98,14 @@ fn main() {
   timed("a field of 5,000 ties", () => {
     :out_of_work(some(choice)) = long_field(5_000).verdict else return false
     choice.best.fields.get("code") == "8".repeat(5_000)
+  })
+
+  timed("an unreadable total of 50,000 misread rows", () => {
+    unreadable_total(50_000).verdict is :no_valid_reading(obstacle) and obstacle.fields == ["total"]
+  })
+
+  timed("an IBAN of 10,000 positions", () => {
+    report = overlong_iban(10_000)
+    report.verdict is :no_valid_reading(_) and report.work == 0
   })
 }
