@@ -102,20 +102,6 @@ pub proof fn same_chars_same_text(a: Str, b: Str) {
   utf8_back(a, b)
 }
 
-pub proof fn chars_of_both(a: Str, b: Str) {
-  require is_utf8(a), is_utf8(b)
-  claim is_utf8(a + b)
-  claim if is_a_text(a + b) { chars_of(a + b) == chars_of(a) + chars_of(b) }
-
-  utf8_join(a, b)
-  if is_a_text(a + b) {
-    code_points_of(a)
-    code_points_of(b)
-    code_points_of(a + b)
-    utf8_chars_join(a, b)
-  }
-}
-
 proof fn code_points_of(text: Str) {
   require is_a_text(text)
   claim chars_of(text).map(char => Int(u32(char))) == utf8_chars(text)

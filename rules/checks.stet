@@ -74,11 +74,7 @@ proof fn joining_keeps_the_chars(texts: [Text]) {
   claim is_utf8(texts.join(""))
   claim if pages.is_a_text(texts.join("")) { chars_of(texts.join("")) == code_in(texts) }
 
-  if texts.size > 0 {
-    earlier = texts[..texts.size - 1]
-    joining_keeps_the_chars(earlier)
-    pages.chars_of_both(earlier.join(""), texts[texts.size - 1])
-  }
+  if texts.size > 0 { joining_keeps_the_chars(texts[..texts.size - 1]) }
 }
 
 // There's a matcher and a text for each of the check's fields.

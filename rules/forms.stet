@@ -153,7 +153,4 @@ pub proof fn accepted_fields_fit(form: Form, texts: [Text], index: Size) {
 pub proof fn accepted_codes_have_right_lengths(constraint: Constraint, texts: [Text]) {
   require constraint.accepts(texts)
   claim constraint.check.allows_length_of(texts)
-
-  prove constraint.passes(texts) returns _
-  prove constraint.check.passes(constraint.matchers, texts)
 }

@@ -42,7 +42,7 @@ pub fn position_to_inspect(search: Search) -> Position? {
   group.slots[slot].position
 }
 
-// The closest call, in a group whose search the work ran out before.
+// The closest call, for when the work ran out before the group's own search began.
 pub fn position_in_unsearched(group: Group) -> Position? {
   claim if any slot in group.slots { slot.options.size > 1 } {
     any index, slot in group.slots {

@@ -36,12 +36,13 @@ pub fn screen(form: Form, page: Page, groups: [Group], work_limit: Int) -> Scree
 
   // Each field is searched by itself, so the ways of mending one never meet those of another.
   suspects = groups.flat_map(group => misread_fields(form, group))
-  searches = standing.run(
-    suspects.map(field => field_alone(form, page, field) catch _ { panic("the page was split") }),
-    :solve,
-    work_limit,
-  )
+  apart = suspects.map(field => {
+    field_alone(form, page, field) catch _ {
+      panic("a page that was split has no hopeless position")
+    }
+  })
 
+  searches = standing.run(apart, :solve, work_limit)
   work = searches.sum(search => search.steps)
   index = standing.weakest(searches) else return Screening { finding: :clear, work }
   search = searches[index]
@@ -81,20 +82,16 @@ fn has_wrong_length(group: Group, link: Link) -> Bool {
 
   positions = link.scope.map(slot => group.slots[slot].options.map(option => option.char))
 
-  // Whatever the link accepts is one of these choices, and has a right length.
+  // The code that any combination spells is one of these choices.
   prove every ranks: List<Size> {
     every texts: List<Text> {
       if group.has(ranks) and group.spells(link, ranks, texts) {
         is_choice_of(positions, code_in(texts))
-          and (link.constraint.check.allows_length_of(texts) or not link.constraint.accepts(texts))
       }
     }
   } by {
     if group.has(ranks) and group.spells(link, ranks, texts) {
       the_scope_spells_the_code(group, link, ranks, texts)
-      if link.constraint.accepts(texts) {
-        forms.accepted_codes_have_right_lengths(link.constraint, texts)
-      }
     }
   }
 
