@@ -1,7 +1,7 @@
 # Notes
 
 ## Open questions about the spec
-- **What if the work runs out on one field's format, while some other check plainly can't pass?** Here that's `:out_of_work`, since the field may be unreadable, and then it has to be blamed alone. The alternative is to name the other check, which is true, but may not be the obstacle that more work would give.
+None.
 
 ## Rules that must always hold
 1. A record that I'm given has only characters that my scanner offered at those positions.
@@ -10,10 +10,14 @@
 4. A record is never accepted while another valid one is within my margin of it, and its lead is never overstated.
 5. I'm told that there's no valid reading only when there is none. Running out of work is a different answer.
 6. The search never does more work than I allowed.
-7. When there's a runner-up, looking at the position that I'm pointed to rules out it or the best record. I'm never pointed to a position where no character could suit the format.
+7. When there's a runner-up and the page isn't held, looking at the position that I'm pointed to rules out it or the best record. I'm never pointed to a position where no character could suit the format.
 8. The checks that I'm told stand in the way really can't all pass.
 9. My own check is never given a text that doesn't fit its field's format.
 10. An IBAN or a GS1 code that I'm given has a length that such a code can have.
+11. A record is never accepted with a correction that's over one of my limits, and a page is held only if its best record has one.
+12. A record's list has all of its corrections and nothing else, each with its true cost.
+13. A held page always names a position where the scanner offered at least two different characters.
+14. My limits never change the best record, the runner-up, the lead or the work. A page that isn't held gets the report that it would get without them.
 
 ## Other rules that a user would notice
 - Every check digit scheme but `:icao` skips spaces and hyphens. Letters have to be capitals, and a code of fewer than two characters never passes.
@@ -26,3 +30,4 @@
 - Which of two tied records is called the best doesn't depend on the order in which alternatives were offered.
 - A failed check isn't remembered for its whole group, so a page with many mistakes can be `:out_of_work` though one check, other than a format or a code's length, rules it out.
 - A form that no page can pass, such as one with `:one_of([])`, or `:luhn` on a field of letters, is allowed. Each page then has no valid reading.
+- A limit for a field that the form lacks is refused even if the page has no valid reading. If the scan has the wrong fields too, that's the failure given.
