@@ -7,6 +7,7 @@ pub module
 
 part readings_proofs
 
+import ./corrections
 import ./pages { Page, Record, has_just_the_fields, is_on, is_valid, page_of, score_on }
 import ./records { are_searches_of, chosen_picks, has_choices, tells_apart }
 import ./rules/check_digits
@@ -39,6 +40,8 @@ pub type Position = scans.Position
 pub type ScanError = scans.ScanError
 
 pub type Reading = records.Reading
+pub type Correction = corrections.Correction
+pub type Cost = corrections.Cost
 pub type Lead = standing.Lead
 
 pub type Margin = Int where it >= 0

@@ -1,5 +1,6 @@
 // Puts the groups' combinations back together as a whole record.
 
+import ./corrections { Correction, corrections_in }
 import ./pages { Page, Record, chars_of, is_valid, score_on }
 import ./rules/forms { Form }
 import ./scans { Position }
@@ -11,8 +12,8 @@ import ./search/translation {
   Picks, all_spell, are_valid_for, score_of_pick, score_of_picks, spells_field,
 }
 
-// A valid record, with its fields in the form's order.
-pub data Reading { fields: Map<Text, Text>, score: Int }
+// A valid record, with its fields and its corrections in the form's order.
+pub data Reading { fields: Map<Text, Text>, score: Int, corrections: List<Correction> }
 
 Reading is Shown {
   fn text(self) -> Text { @fields.map((name, text) => "{name}={text}").join(" ") }
@@ -64,7 +65,7 @@ pub fn assemble(form: Form, page: Page, searches: [Search], second_in: Size? = n
     )
   }
 
-  Reading { fields: named(form, texts), score }
+  Reading { fields: named(form, texts), score, corrections: corrections_in(form, page, texts) }
 }
 
 fn choice_in(index: Int, second_in: Size?) -> Size {

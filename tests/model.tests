@@ -2,7 +2,9 @@
 // own arithmetic for each format and check, and calls nothing of the package's.
 
 import random
-import readings { Check, Choice, Form, Format, Obstacle, Position, Reading, Report, Scan, choose }
+import readings {
+  Check, Choice, Correction, Form, Format, Obstacle, Position, Reading, Report, Scan, choose,
+}
 import ./plain_rules { Rule, fits, has_right_length, is_odd, suits }
 import ./random_pages { Page, coded_page, dense_page, large_page, marred_page, varied_page }
 
@@ -78,11 +80,33 @@ fn char_at(reading: Reading, position: Position) -> Char {
   (reading.fields.get(position.field) else panic("no such field")).char_list()[position.index]
 }
 
+// Each position where the reading's character scores less than the top score.
+fn corrections_of(page: Page, reading: Reading) -> List<Correction> {
+  var corrections = List<Correction>()
+  for field, chars in chars_of(reading) {
+    for index, chosen in chars {
+      offered = page.offered[field][index]
+      top = offered.map(each => each.score).sorted().reversed()[0]
+      scanned = offered.filter(each => each.score == top).map(each => each.char).sorted()
+      if scanned.has(chosen) { continue }
+      corrections.push(Correction {
+        position: Position { field: page.fields[field].name, index },
+        scanned: scanned[0],
+        chosen,
+        cost: top - scores_at(page, field, index)[chosen],
+      })
+    }
+  }
+
+  corrections
+}
+
 fn expect_right_choice(choice: Choice, inspect: Position?, page: Page, valid: Records) {
   scores = valid.values().sorted().reversed()
   expect choice.best.fields.keys() == page.fields.map(field => field.name)
   expect valid.get(choice.best.fields.values()) == choice.best.score
   expect choice.best.score == scores[0]
+  expect choice.best.corrections == corrections_of(page, choice.best)
   expect (choice.runner_up is not none) == (choice.lead is :exactly(_))
   expect (inspect is none) == (choice.lead is :unrivaled)
   match choice.lead {
@@ -94,6 +118,7 @@ fn expect_right_choice(choice: Choice, inspect: Position?, page: Page, valid: Re
 
   if choice.runner_up is some(rival) and inspect is some(position) {
     expect valid.get(rival.fields.values()) == rival.score and rival.score == scores[1]
+    expect rival.corrections == corrections_of(page, rival)
     expect char_at(choice.best, position) != char_at(rival, position)
   }
 }
