@@ -8,6 +8,7 @@ pub module
 part readings_proofs
 
 import ./corrections
+import ./holds
 import ./pages { Page, Record, has_just_the_fields, is_on, is_valid, page_of, score_on }
 import ./records { are_searches_of, chosen_picks, has_choices, tells_apart }
 import ./rules/check_digits
@@ -42,6 +43,7 @@ pub type ScanError = scans.ScanError
 pub type Reading = records.Reading
 pub type Correction = corrections.Correction
 pub type Cost = corrections.Cost
+pub type Limits = holds.Limits
 pub type Lead = standing.Lead
 
 pub type Margin = Int where it >= 0
@@ -52,7 +54,7 @@ pub const default_work_limit = 100_000
 pub data Report {
   verdict: Verdict,
   // Where a person could most usefully look. If there's a runner-up, it differs from the best
-  // there.
+  // there, unless the page is held.
   inspect: Position?,
   // The number of combinations that were tried after the scanner's first choices.
   work: Int,
@@ -65,6 +67,8 @@ pub type Verdict =
   | too_close(Choice)
   // The work ran out before the best record was found, or else before its rivals were ruled out.
   | out_of_work(Choice?)
+  // The best record has a correction that's over a limit. This takes the place of those above.
+  | held(Hold)
   // Every combination was ruled out, so more work wouldn't help.
   | no_valid_reading(Obstacle)
 
@@ -109,6 +113,15 @@ spec fn Choice.is_true_to(self, form: Form, page: Page) -> Bool {
     }
 }
 
+pub data Hold {
+  choice: Choice,
+  // The best record's corrections that are over a limit, with the costliest first.
+  over_limit: List<Correction>,
+  // The fields to compare with the paper, in the form's order: those with such a correction, and
+  // all that checks connect to them.
+  fields: List<Text>,
+}
+
 // No reading that fits these fields' formats passes all of these checks.
 pub data Obstacle { fields: List<Text>, checks: List<Text> }
 
@@ -131,12 +144,14 @@ spec fn Obstacle.names(self, check: Check) -> Bool {
 }
 
 // Searches for the best valid record and its runner-up. The best is accepted only if every other
-// valid record scores more than `margin` below it.
+// valid record scores more than `margin` below it, and none of its corrections is over the
+// `limits`.
 pub fn choose(
   form: Form,
   scan: Scan,
   margin: Margin,
   work_limit: Work = default_work_limit,
+  limits: Limits = Limits {},
 ) -> Report fails ScanError {
   claim succeeds == has_just_the_fields(form, scan)
   claim if succeeds { result.work <= work_limit }
@@ -149,6 +164,7 @@ pub fn choose(
     match result.verdict {
       :accepted(choice) | :too_close(choice) | :out_of_work(some(choice)) =>
         choice.is_true_to(form, page)
+      :held(hold) => hold.choice.is_true_to(form, page)
       :out_of_work(none) => true
       :no_valid_reading(obstacle) => obstacle.rules_out_all(form, page)
         and every record: Record { not is_valid(form, page, record) }
@@ -185,6 +201,7 @@ pub fn choose(
   }
 
   page = page_of(form, scan)
+  holds.check_names(limits, form)
   parts = split(form, page) catch unreadable {
     obstacle = obstacle_of([checks.format_check(unreadable.position.field)])
     proof a_hopeless_position_leaves_no_record(form, page, unreadable.position, obstacle)
@@ -209,7 +226,7 @@ pub fn choose(
   }
 
   searches = standing.run(parts, :settle, work_limit - work)
-  Report {
+  report = Report {
     verdict: judge(form, page, searches, margin),
     inspect: if standing.weakest(searches) is some(index) {
       position_to_inspect(searches[index])
@@ -217,6 +234,22 @@ pub fn choose(
       none
     },
     work: work + searches.sum(search => search.steps),
+  }
+
+  apply_limits(report, limits, form, searches)
+}
+
+// Holds the page if its best record overrules the scanner too far.
+fn apply_limits(take report: Report, limits: Limits, form: Form, searches: [Search]) -> Report {
+  :accepted(choice) | :too_close(choice) | :out_of_work(some(choice)) =
+    report.verdict else return report
+  over_limit = holds.over_limit(choice.best.corrections, limits)
+  costliest = over_limit.first() else return report
+  fields = holds.fields_to_compare(form, searches, over_limit)
+  Report {
+    verdict: :held(Hold { choice, over_limit, fields }),
+    inspect: costliest.position,
+    work: report.work,
   }
 }
 

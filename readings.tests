@@ -205,6 +205,8 @@ test "a person can read what went wrong, and how sure an answer is" {
   expect "{ScanError.missing_field("tax")}" == "the scan lacks the field tax"
   expect "{ScanError.unknown_position(Position { field: "tax", index: 0 })}"
     == "the scan has no character 1 of tax"
+  expect "{ScanError.limit_on_unknown_field("vat")}"
+    == "there's a limit for vat, which isn't a field"
   expect "{FormError.bad_pattern("code")}"
     == "the pattern of code ends in a backslash that has nothing to escape"
   expect "{FormError.bad_check("a <= b", :no_fields)}" == "the check \"a <= b\" names no fields"

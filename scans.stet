@@ -18,7 +18,11 @@ Position is Shown {
 // For each field, the alternatives at each of its positions, in any order.
 pub type Scan { pub readonly fields: Map<Text, List<List<Alternative>>> }
 
-pub type ScanError = missing_field(Text) | unknown_field(Text) | unknown_position(Position)
+pub type ScanError =
+  | missing_field(Text)
+  | unknown_field(Text)
+  | unknown_position(Position)
+  | limit_on_unknown_field(Text)
 
 ScanError is Shown {
   fn text(self) -> Text {
@@ -26,6 +30,7 @@ ScanError is Shown {
       :missing_field(name) => "the scan lacks the field {name}"
       :unknown_field(name) => "the scan has a field {name}, and the form doesn't"
       :unknown_position(position) => "the scan has no {position}"
+      :limit_on_unknown_field(name) => "there's a limit for {name}, which isn't a field"
     }
   }
 }

@@ -39,6 +39,7 @@ fn describe(report: Report) -> Text {
   match report.verdict {
     :accepted(choice) => "Accepted {choice.best}: {choice.lead}"
     :too_close(choice) => "Unsure of {choice.best}: {choice.lead}"
+    :held(hold) => "Held {hold.choice.best}: {hold.over_limit[0]}"
     :out_of_work(_) => "Gave up after {report.work} tries"
     :no_valid_reading(obstacle) => "Nothing passes {obstacle.checks.join(" and ")}"
   }

@@ -3,7 +3,8 @@
 
 import random
 import readings {
-  Check, Choice, Correction, Form, Format, Obstacle, Position, Reading, Report, Scan, choose,
+  Check, Choice, Correction, Form, Format, Hold, Limits, Obstacle, Position, Reading, Report, Scan,
+  choose,
 }
 import ./plain_rules { Rule, fits, has_right_length, is_odd, suits }
 import ./random_pages { Page, coded_page, dense_page, large_page, marred_page, varied_page }
@@ -263,6 +264,7 @@ fn expect_right_position(report: Report, page: Page) {
     }
     :accepted(made) | :too_close(made) => some(made)
     :out_of_work(made) => made
+    :held(_) => panic("a page without limits was held")
   }
 
   best = choice.map(made => chars_of(made.best))
@@ -313,6 +315,31 @@ fn expect_right_report(report: Report, margin: Int, page: Page, valid: Records) 
       expect report.inspect is not none
       "out of work"
     }
+    :held(_) => panic("a page without limits was held")
+  }
+}
+
+// What a report has to become when there are limits.
+fn with_limits(plain: Report, page: Page, limits: Limits) -> Report {
+  :accepted(choice) | :too_close(choice) | :out_of_work(some(choice)) =
+    plain.verdict else return plain
+  over = corrections_of(page, choice.best).filter(each => {
+    own = limits.fields.get(each.position.field)
+    each.cost > min(limits.page else Int.max_value(), own else Int.max_value())
+  })
+
+  if over.is_empty() { return plain }
+  costs = Set.of(over.map(each => each.cost)).keys().sorted().reversed()
+  over_limit = costs.flat_map(cost => over.filter(each => each.cost == cost))
+  fields = page.indexes().filter(field => {
+    connected = names_of(page, connected_to(page, field))
+    over.any(each => connected.has(each.position.field))
+  })
+
+  Report {
+    verdict: :held(Hold { choice, over_limit, fields: names_of(page, fields) }),
+    inspect: over_limit[0].position,
+    work: plain.work,
   }
 }
 
@@ -371,6 +398,58 @@ fn try_page(style: Style, seed: u64) -> List<Text> {
 
 test "any page gets the model's answer" (seed: u64) {
   for style in Style.all { _ = try_page(style, seed) }
+}
+
+// Many of the limits are just at a correction's cost, or just under it.
+fn random_limits(edit rng: random.Rng, page: Page, plain: Report) -> Limits {
+  var amounts: List<Int> = [0, 1]
+  if plain.verdict is :accepted(choice) | :too_close(choice) | :out_of_work(some(choice)) {
+    for reading in [choice.best, choice.runner_up else choice.best] {
+      for each in corrections_of(page, reading) { amounts.extend([each.cost - 1, each.cost]) }
+    }
+  }
+
+  var limits = Limits {}
+  if rng.chance(0.7) { limits.page = amounts[rng.below(amounts.size)] }
+  for field in page.fields {
+    if rng.chance(0.3) { limits.fields[field.name] = amounts[rng.below(amounts.size)] }
+  }
+
+  limits
+}
+
+// Returns the verdicts that holding the page took the place of.
+fn try_limits(style: Style, seed: u64) -> List<Text> {
+  var rng = random.new(seed)
+  page = random_page(edit rng, style)
+  (form, scan, margin) = (form_of(page), scan_of(page), rng.below(6))
+  [0, 1, 2, 5, 20, enough_work].filter_map(work_limit => {
+    plain = choose(form, scan, margin, work_limit)
+    limits = random_limits(edit rng, page, plain)
+    report = choose(form, scan, margin, work_limit, limits)
+    expect report == with_limits(plain, page, limits)
+    if report.verdict is not :held(_) { return none }
+    match plain.verdict {
+      :accepted(_) => Text("accepted")
+      :too_close(_) => Text("too close")
+      else => Text("out of work")
+    }
+  })
+}
+
+test "any limits get the model's answer" (seed: u64) {
+  for style in Style.all { _ = try_limits(style, seed) }
+}
+
+test "pages are held in place of each verdict that has a best record" {
+  var counts = Map<Text, Int>()
+  for seed in 0..300 {
+    for style in Style.all {
+      for kind in try_limits(style, u64(seed)) { counts.increment(kind) }
+    }
+  }
+
+  expect counts.size == 3 and counts.all((_, count) => count >= 50)
 }
 
 test "a report doesn't depend on the order in which things were offered" (style: Style, seed: u64) {
