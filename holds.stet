@@ -2,8 +2,10 @@
 // with the paper. The search knows nothing of this.
 
 import ./corrections { Correction, Cost }
+import ./pages { Page }
 import ./rules/forms { Form }
-import ./scans { ScanError }
+import ./scans { Position, ScanError }
+import ./search/inspection { closest_call_in }
 import ./search/search { Search }
 
 // The most that any one correction may cost: anywhere on the page, and in the fields of these
@@ -41,4 +43,26 @@ pub fn fields_to_compare(form: Form, searches: [Search], corrections: [Correctio
     .flat_map(fields => fields)
     .sorted()
     .map(field => form.fields[field].name)
+}
+
+// If the checks overruled a suitable character by more than the page allows, the real mistake is
+// probably somewhere less certain. Otherwise the correction itself is what needs a look.
+pub fn where_to_look(
+  correction: Correction,
+  limits: Limits,
+  page: Page,
+  searches: [Search],
+) -> Position {
+  if not exceeds(correction, limits.page) { return correction.position }
+  for search in searches {
+    slot =
+      search.group.slots.first_where(slot => slot.position == correction.position) else continue
+    is_top_suitable =
+      page[slot.field][slot.position.index].all(each => each.score <= slot.options[0].score)
+    if not is_top_suitable { return correction.position }
+    return closest_call_in(search.group)
+      else panic("the top character and the chosen one both suit")
+  }
+
+  panic("each position is in some group")
 }

@@ -17,7 +17,7 @@ import ./rules/formats
 import ./rules/forms
 import ./scans
 import ./search/groups { Group }
-import ./search/inspection { position_in_unsearched, position_to_inspect }
+import ./search/inspection { closest_call_in, position_to_inspect }
 import ./search/screening { Screening, screen }
 import ./search/search { Search, reject_everything, runner_up_differs }
 import ./search/slots
@@ -220,7 +220,7 @@ pub fn choose(
     // Any other obstacle could blame sound fields, while one may be unreadable.
     :undecided(index) => return Report {
       verdict: :out_of_work(none),
-      inspect: position_in_unsearched(parts[index]),
+      inspect: closest_call_in(parts[index]),
       work,
     }
   }
@@ -236,11 +236,17 @@ pub fn choose(
     work: work + searches.sum(search => search.steps),
   }
 
-  apply_limits(report, limits, form, searches)
+  apply_limits(report, limits, form, page, searches)
 }
 
 // Holds the page if its best record overrules the scanner too far.
-fn apply_limits(take report: Report, limits: Limits, form: Form, searches: [Search]) -> Report {
+fn apply_limits(
+  take report: Report,
+  limits: Limits,
+  form: Form,
+  page: Page,
+  searches: [Search],
+) -> Report {
   :accepted(choice) | :too_close(choice) | :out_of_work(some(choice)) =
     report.verdict else return report
   over_limit = holds.over_limit(choice.best.corrections, limits)
@@ -248,7 +254,7 @@ fn apply_limits(take report: Report, limits: Limits, form: Form, searches: [Sear
   fields = holds.fields_to_compare(form, searches, over_limit)
   Report {
     verdict: :held(Hold { choice, over_limit, fields }),
-    inspect: costliest.position,
+    inspect: holds.where_to_look(costliest, limits, page, searches),
     work: report.work,
   }
 }

@@ -59,6 +59,81 @@ test "a bill that's wrong on paper is held, though it's unrivaled" {
   expect read_page(bill(), scan, Limits { page: 2000 }).verdict is :no_valid_reading(_)
 }
 
+// The total's true 5 wasn't offered.
+fn bill_missing_a_five() -> Scan {
+  var scan = scanned_bill("13.00", "2.60", "16.60")
+  scan.offer("tax", 0, '3', score: -2700)
+  scan.offer("total", 1, '8', score: -900)
+  scan
+}
+
+test "when a sure character is overruled, a person is sent to the closest call connected to it" {
+  var scan = bill_missing_a_five()
+  limits = Limits { page: 2000 }
+  report = read_page(bill(), scan, limits)
+  hold = hold_in(report)
+  expect hold.choice.best.fields.get("tax") == "3.60" and report.inspect == at("total", 1)
+  expect hold.over_limit
+    == [Correction { position: at("tax", 0), scanned: '2', chosen: '3', cost: 2700 }]
+
+  unsearched = choose(bill(), scan, margin: 2000, work_limit: 0, limits)
+  expect unsearched.verdict == :out_of_work(none)
+  expect unsearched == choose(bill(), scan, margin: 2000, work_limit: 0)
+
+  scan.confirm(at("total", 1), '5')
+  expect read_page(bill(), scan, limits).verdict is :accepted(choice)
+    and choice.best.fields.values() == ["13.00", "2.60", "15.60"]
+    and choice.best.corrections.is_empty()
+}
+
+test "a held page leaves out a closer call that no check connects to the correction" {
+  form = bill([Field("ref", :digits)])
+  var scan = bill_missing_a_five()
+  scan.set_text("ref", "41")
+  scan.offer("ref", 0, '9', score: -50)
+  plain = read_page(form, scan)
+  expect plain.verdict is :too_close(_) and plain.inspect == at("ref", 0)
+
+  report = read_page(form, scan, Limits { page: 2000 })
+  hold = hold_in(report)
+  expect hold.choice.lead == :exactly(50)
+  expect hold.choice.runner_up is some(rival)
+    and rival.fields.get("ref") == "91"
+    and rival.corrections.map(each => each.position) == [at("tax", 0), at("ref", 0)]
+  expect hold.fields == ["net", "tax", "total"] and report.inspect == at("total", 1)
+}
+
+test "a correction that's over only its field's limit is itself the place to look" {
+  var scan = scanned_bill("18.00", "2.60", "15.60")
+  scan.offer("net", 1, '3', score: -600)
+  scan.offer("tax", 2, '5', score: -200)
+  expect read_page(bill(), scan, Limits { fields: Map.of_pairs([("total", 0)]) }).verdict
+      is :accepted(choice)
+    and choice.best.fields.get("net") == "13.00"
+
+  (page, net, position) = each((2000, 0, at("net", 1)), (500, 1000, at("tax", 2)))
+  report = read_page(bill(), scan, Limits { page, fields: Map.of_pairs([("net", net)]) })
+  expect report.verdict is :held(_) and report.inspect == position
+  expect read_page(bill(), scan, Limits {
+    fields: Map.of_pairs([("vat", 0)]),
+  }) fails :limit_on_unknown_field("vat")
+}
+
+test "a tie for the closest call goes to the first in the form's order, and then by index" {
+  var scan = bill_missing_a_five()
+  scan.offer("net", 4, '8', score: -900)
+  scan.offer("net", 3, '8', score: -900)
+  scan.offer("net", 0, 'I', score: -1)  // It doesn't suit the format, so it's no close call.
+  expect read_page(bill(), scan, Limits { page: 2000 }).inspect == at("net", 3)
+}
+
+test "a top character that suits the format counts, though the scanner's own ties with it and doesn't" {
+  var scan = bill_missing_a_five()
+  scan.offer("tax", 0, '!', score: 0)
+  report = read_page(bill(), scan, Limits { page: 2000 })
+  expect hold_in(report).over_limit[0].scanned == '!' and report.inspect == at("total", 1)
+}
+
 test "the runner-up's corrections don't hold a page, and it's still a rival" {
   var scan = scanned_bill("14.00", "2.60", "15.60")
   scan.offer("net", 1, '3', score: -400)

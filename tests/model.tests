@@ -319,6 +319,28 @@ fn expect_right_report(report: Report, margin: Int, page: Page, valid: Records) 
   }
 }
 
+fn where_to_look(page: Page, first: Correction, limits: Limits) -> Position {
+  own = page.fields.find_where(field => field.name == first.position.field)
+    else panic("no such field")
+  top = page.offered[own][first.position.index].map(each => each.score).max()
+  does_top_suit = scores_at(page, own, first.position.index).any((_, score) => top == score)
+  if not (limits.page is some(limit) and first.cost > limit and does_top_suit) {
+    return first.position
+  }
+
+  var calls = List<(Int, Int, Int)>()
+  for field in connected_to(page, own) {
+    for index in 0..page.offered[field].size {
+      if scores_at(page, field, index).values().sorted().reversed() is [best, second, ..] {
+        calls.push((best - second, field, index))
+      }
+    }
+  }
+
+  (_, field, index) = calls.sorted()[0]
+  Position { field: page.fields[field].name, index }
+}
+
 // What a report has to become when there are limits.
 fn with_limits(plain: Report, page: Page, limits: Limits) -> Report {
   :accepted(choice) | :too_close(choice) | :out_of_work(some(choice)) =
@@ -338,7 +360,7 @@ fn with_limits(plain: Report, page: Page, limits: Limits) -> Report {
 
   Report {
     verdict: :held(Hold { choice, over_limit, fields: names_of(page, fields) }),
-    inspect: over_limit[0].position,
+    inspect: where_to_look(page, over_limit[0], limits),
     work: plain.work,
   }
 }
@@ -429,6 +451,9 @@ fn try_limits(style: Style, seed: u64) -> List<Text> {
     report = choose(form, scan, margin, work_limit, limits)
     expect report == with_limits(plain, page, limits)
     if report.verdict is not :held(_) { return none }
+    expect report.inspect is some(position)
+      and scan.at(position.field, position.index) is some(offered)
+      and Set.of(offered.map(each => each.char)).size > 1
     match plain.verdict {
       :accepted(_) => Text("accepted")
       :too_close(_) => Text("too close")
