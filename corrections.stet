@@ -24,6 +24,7 @@ pub fn corrections_in(form: Form, page: Page, record: Record) -> List<Correction
     for index, chosen in record[field].char_list() {
       offered = positions[index]
       top = first_choice(offered)
+      if top.char == chosen { continue }
       cost = top.score - score_among(offered, chosen)
       if cost > 0 {
         position = Position { field: form.fields[field].name, index }
@@ -36,7 +37,12 @@ pub fn corrections_in(form: Form, page: Page, record: Record) -> List<Correction
 }
 
 fn first_choice(offered: [Alternative]) -> Alternative {
-  offered.min_by(each => (-each.score, each.char)) else panic("a record's characters were offered")
+  var top = offered[0]
+  for each in offered[1..] {
+    if each.score > top.score or (each.score == top.score and each.char < top.char) { top = each }
+  }
+
+  top
 }
 
 // If a character was offered more than once, its highest score counts.
