@@ -1,12 +1,15 @@
 // Decides whether a record overrules the scanner too far, and what a person should then compare
 // with the paper. The search knows nothing of this.
 
-import ./corrections { Correction, Cost }
-import ./pages { Page }
+import ./corrections { Correction, Cost, are_corrections_of, overrules_by_over }
+import ./pages { Page, Record }
 import ./rules/forms { Form }
 import ./scans { Position, ScanError }
 import ./search/inspection { closest_call_in }
 import ./search/search { Search }
+import ./search/slots { Slot }
+import ./search/splitting { is_split_of }
+import ./search/standing { groups_of }
 
 // The most that any one correction may cost: anywhere on the page, and in the fields of these
 // names. Where both apply, it has to be within both.
@@ -14,6 +17,13 @@ pub data Limits { page: Cost? = none, fields: Map<Text, Cost> = Map() }
 
 // A misspelled name would otherwise leave its field without a limit.
 pub fn check_names(limits: Limits, form: Form) fails ScanError {
+  claim succeeds == limits.are_for(form)
+  claim if fails ScanError(error) {
+    error is :limit_on_unknown_field(name)
+      and limits.fields.has(name)
+      and not is_field_of(form, name)
+  }
+
   if limits.fields.is_empty() { return }
   names = Set.of(form.fields.map(field => field.name))
   for name, _ in limits.fields {
@@ -23,6 +33,8 @@ pub fn check_names(limits: Limits, form: Form) fails ScanError {
 
 // The costliest comes first, and ties keep their order.
 pub fn over_limit(corrections: [Correction], limits: Limits) -> List<Correction> {
+  claim are_those_over(result, corrections, limits)
+
   corrections
     .filter(
       each => exceeds(each, limits.page) or exceeds(each, limits.fields.get(each.position.field))
@@ -50,9 +62,15 @@ pub fn fields_to_compare(form: Form, searches: [Search], corrections: [Correctio
 pub fn where_to_look(
   correction: Correction,
   limits: Limits,
+  form: Form,
   page: Page,
   searches: [Search],
 ) -> Position {
+  claim if is_split_of(groups_of(searches), form, page)
+      and has_rivals(form, page, correction.position) {
+    has_rivals(form, page, result)
+  }
+
   if not exceeds(correction, limits.page) { return correction.position }
   for search in searches {
     slot =
@@ -60,9 +78,93 @@ pub fn where_to_look(
     is_top_suitable =
       page[slot.field][slot.position.index].all(each => each.score <= slot.options[0].score)
     if not is_top_suitable { return correction.position }
+    proof if is_split_of(groups_of(searches), form, page) {
+      prove splitting.is_part_of(search.group, form, page)
+      prove every each in search.group.slots {
+        if each.options.size > 1 { has_rivals(form, page, each.position) }
+      } by {
+        two_options_are_rivals(each, form, page)
+      }
+    }
+
     return closest_call_in(search.group)
       else panic("the top character and the chosen one both suit")
   }
 
   panic("each position is in some group")
+}
+
+// Claims are written in these terms.
+
+pub spec fn Limits.are_for(self, form: Form) -> Bool {
+  every name, _ in @fields { is_field_of(form, name) }
+}
+
+spec fn is_field_of(form: Form, name: Str) -> Bool {
+  any field in form.fields { field.name == name }
+}
+
+// Somewhere, the record's character is further below an offered one than a limit allows. This goes
+// by the scan alone, and not by a list of corrections.
+pub spec fn Limits.are_broken_by(self, form: Form, page: Page, record: Record) -> Bool {
+  page.size == form.fields.size and any field in 0..page.size {
+    any index in 0..page[field].size {
+      (@page is some(most) and overrules_by_over(most, page, record, field, index))
+        or (@fields.get(form.fields[field].name) is some(own)
+          and overrules_by_over(own, page, record, field, index))
+    }
+  }
+}
+
+spec fn Limits.forbid(self, correction: Correction) -> Bool {
+  (@page is some(most) and correction.cost > most)
+    or (@fields.get(correction.position.field) is some(own) and correction.cost > own)
+}
+
+// The list has just those of the corrections that are over a limit, with the costliest first.
+pub spec fn are_those_over(list: [Correction], corrections: [Correction], limits: Limits) -> Bool {
+  (every each in list { corrections.has(each) and limits.forbid(each) })
+    and (every each in corrections {
+      if limits.forbid(each) { list.has(each) }
+    })
+    and every j in 0..list.size {
+      every i in 0..j { list[i].cost >= list[j].cost }
+    }
+}
+
+// The scanner offered at least two different characters at the position.
+pub spec fn has_rivals(form: Form, page: Page, position: Position) -> Bool {
+  page.size == form.fields.size and any field in 0..page.size {
+    form.fields[field].name == position.field
+      and position.index < page[field].size
+      and any a in page[field][position.index] {
+        any b in page[field][position.index] { a.char != b.char }
+      }
+  }
+}
+
+pub proof fn the_list_shows_what_is_over(
+  list: [Correction],
+  corrections: [Correction],
+  limits: Limits,
+  form: Form,
+  page: Page,
+  record: Record,
+) {
+  require are_corrections_of(corrections, form, page, record),
+    are_those_over(list, corrections, limits)
+  claim (list.size > 0) == limits.are_broken_by(form, page, record)
+  claim every each in list { has_rivals(form, page, each.position) }
+}
+
+proof fn two_options_are_rivals(slot: Slot, form: Form, page: Page) {
+  require slot.is_true_to(form, page)
+  claim if slot.options.size > 1 { has_rivals(form, page, slot.position) }
+
+  if slot.options.size > 1 {
+    offered = page[slot.field][slot.position.index]
+    prove slot.options[0].char != slot.options[1].char
+    prove pages.offers(offered, slot.options[0].char)
+      and pages.offers(offered, slot.options[1].char)
+  }
 }

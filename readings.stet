@@ -8,7 +8,7 @@ pub module
 part readings_proofs
 
 import ./corrections
-import ./holds
+import ./holds { are_those_over, has_rivals }
 import ./pages { Page, Record, has_just_the_fields, is_on, is_valid, page_of, score_on }
 import ./records { are_searches_of, chosen_picks, has_choices, tells_apart }
 import ./rules/check_digits
@@ -74,12 +74,14 @@ pub type Verdict =
 
 // Whether the search stopped without having found the runner-up, or shown that there's none.
 spec fn Verdict.is_unfinished(self) -> Bool {
-  self is :out_of_work(_) | :accepted(Choice { lead: :at_least(_), .. })
+  self is :out_of_work(_) or (@choice() is some(choice) and choice.lead is :at_least(_))
 }
 
 spec fn Verdict.choice(self) -> Choice? {
   if self is :accepted(choice) | :too_close(choice) | :out_of_work(some(choice)) {
     choice
+  } else if self is :held(hold) {
+    hold.choice
   } else {
     none
   }
@@ -153,7 +155,7 @@ pub fn choose(
   work_limit: Work = default_work_limit,
   limits: Limits = Limits {},
 ) -> Report fails ScanError {
-  claim succeeds == has_just_the_fields(form, scan)
+  claim succeeds == (has_just_the_fields(form, scan) and limits.are_for(form))
   claim if succeeds { result.work <= work_limit }
   claim if succeeds and result.verdict.is_unfinished() { result.work == work_limit }
   claim if succeeds and result.verdict is :too_close(choice) {
@@ -180,8 +182,25 @@ pub fn choose(
     }
   }
 
-  // Looking at the position rules out the best record or the runner-up.
+  // A page is held just when its best record is known, and overrules the scanner by more than a
+  // limit.
   claim if succeeds
+      and result.verdict.choice() is some(choice)
+      and page_of(form, scan) returns page {
+    (result.verdict is :held(_)) == limits.are_broken_by(form, page, choice.best.fields.values())
+  }
+
+  // A held page says which corrections are over, and names a position where there's a choice to
+  // make.
+  claim if succeeds and result.verdict is :held(hold) and page_of(form, scan) returns page {
+    are_those_over(hold.over_limit, hold.choice.best.corrections, limits)
+      and result.inspect is some(position)
+      and has_rivals(form, page, position)
+  }
+
+  // Unless the page is held, looking at the position rules out the best record or the runner-up.
+  claim if succeeds
+      and result.verdict is not :held(_)
       and result.verdict.choice() is some(choice)
       and choice.runner_up is some(rival) {
     result.inspect is some(position) and tells_apart(position, choice.best, rival)
@@ -247,14 +266,40 @@ fn apply_limits(
   page: Page,
   searches: [Search],
 ) -> Report {
+  spec plain = old report
+  spec are_true = are_searches_of(searches, form, page) and plain.verdict is not :held(_)
+  claim result.work == plain.work and identical(result.verdict.choice(), plain.verdict.choice())
+  claim result.verdict is :held(_) or identical(result, plain)
+  claim if are_true
+      and plain.verdict.choice() is some(choice)
+      and choice.best.is_true_to(form, page) {
+    (result.verdict is :held(_)) == limits.are_broken_by(form, page, choice.best.fields.values())
+      and if result.verdict is :held(hold) {
+        are_those_over(hold.over_limit, choice.best.corrections, limits)
+          and result.inspect is some(position)
+          and has_rivals(form, page, position)
+      }
+  }
+
   :accepted(choice) | :too_close(choice) | :out_of_work(some(choice)) =
     report.verdict else return report
   over_limit = holds.over_limit(choice.best.corrections, limits)
+  proof if choice.best.is_true_to(form, page) {
+    holds.the_list_shows_what_is_over(
+      over_limit,
+      choice.best.corrections,
+      limits,
+      form,
+      page,
+      choice.best.fields.values(),
+    )
+  }
+
   costliest = over_limit.first() else return report
   fields = holds.fields_to_compare(form, searches, over_limit)
   Report {
     verdict: :held(Hold { choice, over_limit, fields }),
-    inspect: holds.where_to_look(costliest, limits, page, searches),
+    inspect: holds.where_to_look(costliest, limits, form, page, searches),
     work: report.work,
   }
 }
@@ -263,6 +308,7 @@ fn judge(form: Form, page: Page, searches: [Search], margin: Margin) -> Verdict 
   // This isn't a `proved require`, which every program that imports the package would have to
   // prove.
   spec are_true = are_searches_of(searches, form, page)
+  claim result is not :held(_)
   claim if result.choice() is some(choice) { choice.is_consistent() }
   claim if are_true and result.choice() is some(choice) {
     leads_by(searches, choice.lead) and choice.is_true_to(form, page)
@@ -297,6 +343,7 @@ fn judge(form: Form, page: Page, searches: [Search], margin: Margin) -> Verdict 
   }
 
   claim if standing.is_settled(searches) { not result.is_unfinished() }
+  claim if result is :out_of_work(some(choice)) { choice.lead is :at_least(_) }
 
   weakest = standing.weakest(searches)
   lead = match standing.standing_of_page(searches) {

@@ -1,6 +1,6 @@
 // Puts the groups' combinations back together as a whole record.
 
-import ./corrections { Correction, corrections_in }
+import ./corrections { Correction, are_corrections_of, corrections_in }
 import ./pages { Page, Record, chars_of, is_valid, score_on }
 import ./rules/forms { Form }
 import ./scans { Position }
@@ -19,11 +19,13 @@ Reading is Shown {
   fn text(self) -> Text { @fields.map((name, text) => "{name}={text}").join(" ") }
 }
 
-// It has the form's fields, its texts are a valid record, and its score is that record's.
+// It has the form's fields, its texts are a valid record, and its score and its corrections are
+// that record's.
 pub spec fn Reading.is_true_to(self, form: Form, page: Page) -> Bool {
   @fields.keys() == form.fields.map(field => field.name)
     and is_valid(form, page, @fields.values())
     and @score == score_on(page, @fields.values())
+    and are_corrections_of(@corrections, form, page, @fields.values())
 }
 
 // Whether the two have different characters at the position.

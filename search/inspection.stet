@@ -45,6 +45,10 @@ pub fn position_to_inspect(search: Search) -> Position? {
 // Where the two best characters that suit the format are nearest in score. A tie goes to the first
 // slot, and the slots are in the form's order.
 pub fn closest_call_in(group: Group) -> Position? {
+  claim if result is some(position) {
+    any slot in group.slots { slot.position == position and slot.options.size > 1 }
+  }
+
   claim if any slot in group.slots { slot.options.size > 1 } {
     any index, slot in group.slots {
       result == slot.position and is_closest_call(group, group.first_choices(), index)
