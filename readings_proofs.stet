@@ -173,3 +173,20 @@ proof fn a_reading_shows_a_slot(
 
   translation.slot_is_spelled(group, form, page, ranks, reading.fields.values(), at)
 }
+
+// Limits never change the best record, the runner-up, the lead or the work. A page that isn't held
+// gets the report that it would get without them.
+pub proof fn limits_only_hold(
+  form: Form,
+  scan: Scan,
+  margin: Margin,
+  work_limit: Work,
+  limits: Limits,
+) {
+  claim if choose(form, scan, margin, work_limit) returns plain
+      and choose(form, scan, margin, work_limit, limits) returns report {
+    report.work == plain.work
+      and identical(report.verdict.choice(), plain.verdict.choice())
+      and (report.verdict is :held(_) or identical(report, plain))
+  }
+}
