@@ -1,7 +1,7 @@
 // Times pairs of jobs that should take about as long as each other, to catch a cost that grows with
 // the wrong thing. Comparing two times makes the speed of the machine irrelevant.
 
-import readings { Alternative, Check, Field, Form, Format, Scan, choose }
+import readings { Alternative, Check, Field, Form, Format, Limits, Scan, choose }
 
 fn time_of<E>(job: fn() fails E) -> Duration {
   start = Clock.monotonic()
@@ -98,6 +98,21 @@ fn grows_in_step(dimension: Dimension) -> Bool {
   )
 }
 
+// Each field has a correction that's over its own limit and the page's.
+fn hold_page(size: Size) {
+  names = List.filled_by(size, row => "row {row}")
+  var scan = Scan()
+  for row, name in names {
+    scan.set(name, [[Alternative('O', 0), Alternative('0', -1 - row)]])
+  }
+
+  form = Form(names.map(name => Field(name, :digits)))
+  limits = Limits { page: 0, fields: Map.of(names, name => (name, 0)) }
+  if choose(form, scan, margin: 0, limits: limits).verdict is not :held(_) {
+    panic("it wasn't held")
+  }
+}
+
 fn main() -> u8 {
   words = ["W", "X", "Y", "Z"].map(letter => letter.repeat(10))
   towns = List.filled_by(40_000, number => "TOWN {number.zero_pad(5)}")
@@ -119,6 +134,13 @@ fn main() -> u8 {
       :pattern("99999999{gap}"),
     ),
     costs_no_more("a long layout", "{gap}11111111", :characters("1234_"), :date("{gap}YYYYMMDD")),
+    is_as_quick(
+      "many corrections",
+      () => {
+        for _ in 0..100 { hold_page(200) }
+      },
+      () => hold_page(20_000),
+    ),
   ] + Dimension.all.map(grows_in_step)
 
   if results.all(is_quick => is_quick) { 0 } else { 1 }

@@ -1,6 +1,8 @@
 // Runs large and hard pages at the default work limit, and prints how long each takes.
 
-import readings { Alternative, Check, Field, Form, Report, Scan, choose, default_work_limit }
+import readings {
+  Alternative, Check, Field, Form, Limits, Report, Scan, choose, default_work_limit,
+}
 
 // Each character could also be the digit that's two higher, so no doubt can change a sum's parity.
 fn doubtful(text: Str, seed: Int) -> List<List<Alternative>> {
@@ -73,6 +75,26 @@ fn overlong_iban(width: Size) -> Report {
   choose(form, scan, margin: 50)
 }
 
+// Each row has a letter that must be a digit, and a limit of its own. The last row's costs most.
+fn overruled_rows(rows: Size, checks_of: fn([Text]) -> List<Check>) -> Report {
+  names = List.filled_by(rows, row => "row {row}")
+  var scan = Scan()
+  for row, name in names {
+    scan.set(name, [[Alternative('O', 0), Alternative('0', -1 - row)]])
+  }
+
+  form = Form(names.map(name => Field(name, :digits)), checks_of(names))
+  limits = Limits { page: 0, fields: Map.of(names, name => (name, 0)) }
+  choose(form, scan, margin: 50, limits: limits)
+}
+
+fn holds_every_row(report: Report, rows: Size) -> Bool {
+  report.verdict is :held(hold)
+    and hold.over_limit.size == rows
+    and hold.fields.size == rows
+    and report.inspect?.field == "row {rows - 1}"
+}
+
 fn timed<E>(name: Str, is_right: fn() -> Bool fails E) {
   start = Clock.monotonic()
   if not is_right() { panic("a wrong answer for {name}") }
@@ -107,5 +129,14 @@ fn main() {
   timed("an IBAN of 10,000 positions", () => {
     report = overlong_iban(10_000)
     report.verdict is :no_valid_reading(_) and report.work == 0
+  })
+
+  timed(
+    "200,000 separate rows held",
+    () => holds_every_row(overruled_rows(200_000, _ => []), 200_000),
+  )
+
+  timed("a sum of 200,000 rows held", () => {
+    holds_every_row(overruled_rows(200_000, names => [Check.sum(names[1..], names[0])]), 200_000)
   })
 }
