@@ -86,6 +86,13 @@ test "when a sure character is overruled, a person is sent to the closest call c
     and choice.best.corrections.is_empty()
 }
 
+test "a missing character still gets through if a cheap correction makes up for it" {
+  var scan = scanned_bill("13.00", "2.60", "16.60")
+  scan.offer("tax", 0, '3', score: -300)
+  expect read_page(bill(), scan, Limits { page: 2000 }).verdict is :accepted(choice)
+    and choice.best.fields.values() == ["13.00", "3.60", "16.60"]
+}
+
 test "a held page leaves out a closer call that no check connects to the correction" {
   form = bill([Field("ref", :digits)])
   var scan = bill_missing_a_five()
