@@ -79,7 +79,6 @@ pub fn where_to_look(
       page[slot.field][slot.position.index].all(each => each.score <= slot.options[0].score)
     if not is_top_suitable { return correction.position }
     proof if is_split_of(groups_of(searches), form, page) {
-      prove splitting.is_part_of(search.group, form, page)
       prove every each in search.group.slots {
         if each.options.size > 1 { has_rivals(form, page, each.position) }
       } by {
@@ -160,11 +159,4 @@ pub proof fn the_list_shows_what_is_over(
 proof fn two_options_are_rivals(slot: Slot, form: Form, page: Page) {
   require slot.is_true_to(form, page)
   claim if slot.options.size > 1 { has_rivals(form, page, slot.position) }
-
-  if slot.options.size > 1 {
-    offered = page[slot.field][slot.position.index]
-    prove slot.options[0].char != slot.options[1].char
-    prove pages.offers(offered, slot.options[0].char)
-      and pages.offers(offered, slot.options[1].char)
-  }
 }
