@@ -28,6 +28,8 @@ pub fn corrections_in(form: Form, page: Page, record: Record) -> List<Correction
       are_corrections_before(corrections, form, page, record, field, 0)
     }
 
+    // Most fields have no doubts, and needn't be taken apart.
+    if positions.all(offered => offered.size == 1) { continue }
     for index, chosen in record[field].char_list() {
       invariant if is_on(page, record) {
         are_corrections_before(corrections, form, page, record, field, index)
