@@ -1,7 +1,7 @@
 # Notes
 
 ## Open questions about the spec
-None.
+- **What should be named when every useful position is marked as illegible?** The ticket on marks says only that a page with no valid reading then names none. Rule 13 has a held page always name a position, and README.md promises one wherever there's a runner-up or the work ran out. So those pages name the position that they would without marks, and a caller has to stop when `scan.is_illegible(position)`. Naming none would be a plainer signal, but rule 13 and that promise would have to be given up.
 
 ## Rules that must always hold
 1. A record that I'm given has only characters that my scanner offered at those positions.
@@ -18,6 +18,9 @@ None.
 12. A record's list has all of its corrections and nothing else, each with its true cost.
 13. A held page always names a position where the scanner offered at least two different characters.
 14. My limits never change the best record, the runner-up, the lead or the work. A page that isn't held gets the report that it would get without them.
+15. Marking positions as illegible changes nothing in a report but the position that's named.
+16. If the position that would be named without marks isn't marked, it's still the one that's named.
+17. I'm pointed to a marked position only when every other useful one is marked too, and never when there's no valid reading.
 
 ## Other rules that a user would notice
 - Every check digit scheme but `:icao` skips spaces and hyphens. Letters have to be capitals, and a code of fewer than two characters never passes.
@@ -31,3 +34,4 @@ None.
 - A failed check isn't remembered for its whole group, so a page with many mistakes can be `:out_of_work` though one check, other than a format or a code's length, rules it out.
 - A form that no page can pass, such as one with `:one_of([])`, or `:luhn` on a field of letters, is allowed. Each page then has no valid reading.
 - A limit for a field that the form lacks is refused even if the page has no valid reading. If the scan has the wrong fields too, that's the failure given.
+- With no valid reading, marking the named position leaves none named, even if nothing offered at some other position suits the format either.
