@@ -1,5 +1,7 @@
 // What a scanner made of one page.
 
+import ./marks { Marks }
+
 // Higher is more plausible. A record's score is the sum of its characters' scores, and 32 bits for
 // each leave room for that sum.
 pub type Score = Int where -(1 << 31) <= it < 1 << 31
@@ -15,8 +17,13 @@ Position is Shown {
   fn text(self) -> Text { "character {@index + 1} of {@field}" }
 }
 
-// For each field, the alternatives at each of its positions, in any order.
-pub type Scan { pub readonly fields: Map<Text, List<List<Alternative>>> }
+pub type Scan {
+  // For each field, the alternatives at each of its positions, in any order.
+  pub readonly fields: Map<Text, List<List<Alternative>>>,
+  marks: Marks,
+}
+
+Scan is Equal
 
 pub type ScanError =
   | missing_field(Text)
@@ -35,12 +42,13 @@ ScanError is Shown {
   }
 }
 
-pub fn Scan.new() -> Scan { Scan { fields: Map() } }
+pub fn Scan.new() -> Scan { Scan { fields: Map(), marks: Marks() } }
 
 pub fn Scan.set(edit self, field: Str, take positions: List<List<Alternative>>) {
   claim @fields.get(field) == old positions and @differs_only_in(old self, field)
 
   @fields[field] = positions
+  @marks.clear_field(field)
 }
 
 // Gives a field one alternative at each position, with a score of 0.
@@ -80,7 +88,17 @@ pub fn Scan.confirm(edit self, position: Position, char: Char) fails ScanError {
 
   edit alternatives = @at(position.field, position.index) else fail :unknown_position(position)
   alternatives = certainly(char)
+  @marks.clear_at(position)
 }
+
+// Records that a person couldn't read the character either, so that they're sent elsewhere. The
+// mark stays until the position is confirmed or its field is set anew.
+pub fn Scan.mark_illegible(edit self, position: Position) fails ScanError {
+  if @at(position.field, position.index) is none { fail :unknown_position(position) }
+  @marks.add(position)
+}
+
+pub fn Scan.is_illegible(self, position: Position) -> Bool { @marks.has(position) }
 
 pub fn Scan.at(self, field: Str, index: Size) -> edit List<Alternative>? {
   edit positions = try @fields.get(field)
