@@ -2,6 +2,7 @@
 // with the paper. The search knows nothing of this.
 
 import ./corrections { Correction, Cost, are_corrections_of, overrules_by_over }
+import ./marks { Marks }
 import ./pages { Page, Record }
 import ./rules/forms { Form }
 import ./scans { Position, ScanError }
@@ -86,7 +87,7 @@ pub fn where_to_look(
       }
     }
 
-    return closest_call_in(search.group)
+    return closest_call_in(search.group, Marks())
       else panic("the top character and the chosen one both suit")
   }
 

@@ -54,7 +54,7 @@ pub const default_work_limit = 100_000
 pub data Report {
   verdict: Verdict,
   // Where a person could most usefully look. If there's a runner-up, it differs from the best
-  // there, unless the page is held.
+  // there, unless the page is held. It's marked as illegible only if there's nowhere else to look.
   inspect: Position?,
   // The number of combinations that were tried after the scanner's first choices.
   work: Int,
@@ -221,10 +221,12 @@ pub fn choose(
 
   page = page_of(form, scan)
   holds.check_names(limits, form)
+  marks = scans.marks_of(scan)
   parts = split(form, page) catch unreadable {
     obstacle = obstacle_of([checks.format_check(unreadable.position.field)])
     proof a_hopeless_position_leaves_no_record(form, page, unreadable.position, obstacle)
-    inspect = if unreadable.can_be_mended { some(unreadable.position) } else { none }
+    is_worth_a_look = unreadable.can_be_mended and not marks.has(unreadable.position)
+    inspect = if is_worth_a_look { some(unreadable.position) } else { none }
     return Report { verdict: :no_valid_reading(obstacle), inspect, work: 0 }
   }
 
@@ -239,7 +241,7 @@ pub fn choose(
     // Any other obstacle could blame sound fields, while one may be unreadable.
     :undecided(index) => return Report {
       verdict: :out_of_work(none),
-      inspect: closest_call_in(parts[index]),
+      inspect: closest_call_in(parts[index], marks),
       work,
     }
   }
@@ -248,7 +250,7 @@ pub fn choose(
   report = Report {
     verdict: judge(form, page, searches, margin),
     inspect: if standing.weakest(searches) is some(index) {
-      position_to_inspect(searches[index])
+      position_to_inspect(searches[index], marks)
     } else {
       none
     },

@@ -100,6 +100,9 @@ pub fn Scan.mark_illegible(edit self, position: Position) fails ScanError {
 
 pub fn Scan.is_illegible(self, position: Position) -> Bool { @marks.has(position) }
 
+// This isn't a method, so that the package's users don't see it.
+pub fn marks_of(scan: Scan) -> read Marks { scan.marks }
+
 pub fn Scan.at(self, field: Str, index: Size) -> edit List<Alternative>? {
   edit positions = try @fields.get(field)
   positions.get(index)

@@ -1,5 +1,7 @@
-// Picks the position that a person could most usefully look at.
+// Picks the position that a person could most usefully look at. One that's marked as illegible is
+// picked only if all the others that would be of use are marked too.
 
+import ../marks { Marks }
 import ../scans { Position }
 import ./groups { Group }
 import ./search { Search, an_open_search_has_a_doubt, runner_up_differs }
@@ -7,7 +9,7 @@ import ./slots { Slot }
 import ./standing { standing_of }
 
 // It's none if choosing among the offered characters couldn't change the answer.
-pub fn position_to_inspect(search: Search) -> Position? {
+pub fn position_to_inspect(search: Search, marks: Marks) -> Position? {
   // Where there's a runner-up, a position is named, and the two have different options there.
   claim if search.is_sound() and search.found.size > 1 {
     any index, slot in search.group.slots {
@@ -34,9 +36,10 @@ pub fn position_to_inspect(search: Search) -> Position? {
   group = search.group
   slot = try match standing_of(search) {
     :impossible | :solved(:unrivaled) => none
-    :unsolved => closest_call(group, group.first_choices())
-    :solved(:at_least(_)) => closest_call(group, search.found[0].ranks)
-    :solved(:exactly(_)) => weakest_difference(group, search.found[0].ranks, search.found[1].ranks)
+    :unsolved => closest_call(group, group.first_choices(), marks)
+    :solved(:at_least(_)) => closest_call(group, search.found[0].ranks, marks)
+    :solved(:exactly(_)) =>
+      weakest_difference(group, search.found[0].ranks, search.found[1].ranks, marks)
   }
 
   group.slots[slot].position
@@ -44,7 +47,7 @@ pub fn position_to_inspect(search: Search) -> Position? {
 
 // Where the two best characters that suit the format are nearest in score. A tie goes to the first
 // slot, and the slots are in the form's order.
-pub fn closest_call_in(group: Group) -> Position? {
+pub fn closest_call_in(group: Group, marks: Marks) -> Position? {
   claim if result is some(position) {
     any slot in group.slots { slot.position == position and slot.options.size > 1 }
   }
@@ -55,35 +58,42 @@ pub fn closest_call_in(group: Group) -> Position? {
     }
   }
 
-  group.slots[try closest_call(group, group.first_choices())].position
+  group.slots[try closest_call(group, group.first_choices(), marks)].position
 }
 
 // Any slot where the two differ tells them apart. The one where the scanner backs the best least is
 // the likeliest to be wrong, and if a check overruled the scanner there, other rivals dispute it
 // too.
-fn weakest_difference(group: Group, best: [Size], rival: [Size]) -> Size? {
+fn weakest_difference(group: Group, best: [Size], rival: [Size], marks: Marks) -> Size? {
   claim if group.has(best) and group.has(rival) and best != rival {
     result is some(slot) and is_weakest_difference(group, best, rival, slot)
   }
 
   slots = group.all_slots().filter(slot => best[slot] != rival[slot])
-  slots.min_by(slot => advantage(group.slots[slot], best[slot], over: rival[slot]))
+  slots.min_by(slot => priority(group.slots[slot], best[slot], over: rival[slot], marks))
 }
 
 // With no rival to go by, this is the slot whose chosen character is least ahead of another.
-fn closest_call(group: Group, ranks: [Size]) -> Size? {
+fn closest_call(group: Group, ranks: [Size], marks: Marks) -> Size? {
   claim if group.has(ranks) and any slot in group.slots { slot.options.size > 1 } {
     result is some(slot) and is_closest_call(group, ranks, slot)
   }
 
   slots = group.all_slots().filter(slot => group.slots[slot].options.size > 1)
   slots.min_by(
-    slot => advantage(group.slots[slot], ranks[slot], over: if ranks[slot] == 0 { 1 } else { 0 })
+    slot => priority(
+      group.slots[slot],
+      ranks[slot],
+      over: if ranks[slot] == 0 { 1 } else { 0 },
+      marks,
+    )
   )
 }
 
-fn advantage(slot: Slot, rank: Size, over: Size) -> Int {
-  slot.options[rank].score - slot.options[over].score
+// The lowest goes first: unmarked slots, and then those where one option is least ahead of the
+// other.
+fn priority(slot: Slot, rank: Size, over: Size, marks: Marks) -> (Bool, Int) {
+  (marks.has(slot.position), slot.options[rank].score - slot.options[over].score)
 }
 
 // The two differ at this slot, and nowhere that they differ is the best less far ahead.

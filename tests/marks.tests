@@ -1,8 +1,13 @@
 // Pages with characters that a person can't read either.
 
-import readings { Position, Scan, ScanError }
+import readings { Check, Correction, Field, Form, Position, Report, Scan, ScanError, choose }
 
 fn at(field: Str, index: Size) -> Position { Position { field, index } }
+
+fn bill() -> Form {
+  amounts = ["net", "tax", "total"].map(name => Field(name, :decimal(2)))
+  Form(amounts, [Check.sum(["net", "tax"], total: "total")])
+}
 
 fn scanned_bill(net: Str, tax: Str, total: Str) -> Scan {
   var scan = Scan()
@@ -54,4 +59,109 @@ test "setting a field anew clears its marks, and no others" {
   if each(true, false) { scan.set_text("net", "14.00") } else { scan.set("net", []) }
   expect not scan.is_illegible(at("net", 1)) and not scan.is_illegible(at("net", 4))
   expect scan.is_illegible(at("tax", 1))
+}
+
+// Marks each position as it's named, and expects no other change in the report. Once they're all
+// marked, there's nowhere else to look, so the first is named again.
+fn expect_named_in_turn(
+  positions: [Position],
+  form: Form,
+  take scan: Scan,
+  margin: Int = 2000,
+  work_limit: Int = readings.default_work_limit,
+) {
+  plain = choose(form, scan, margin, work_limit)
+  for position in positions + [positions[0]] {
+    expect choose(form, scan, margin, work_limit) == Report { ..plain, inspect: position }
+    scan.mark_illegible(position)
+  }
+}
+
+test "a person who can't read one character settles the page at another" {
+  var scan = close_bill()
+  expect choose(bill(), scan, margin: 2000).verdict is :too_close(close)
+    and close.lead == :exactly(1700)
+  expect_named_in_turn([at("net", 1), at("total", 1)], bill(), scan)
+
+  scan.mark_illegible(at("net", 1))
+  scan.confirm(at("total", 1), '5')
+  :accepted(choice) = choose(bill(), scan, margin: 2000).verdict else panic("not accepted")
+  expect choice.best.fields.values() == ["13.00", "2.60", "15.60"] and choice.lead == :unrivaled
+  expect choice.best.corrections
+    == [Correction { position: at("net", 1), scanned: '4', chosen: '3', cost: 400 }]
+}
+
+test "marks on other positions change nothing" {
+  scan = with_marks(close_bill(), [at("tax", 2), at("total", 1)])
+  report = choose(bill(), scan, margin: 2000)
+  expect report == choose(bill(), close_bill(), margin: 2000) and report.inspect == at("net", 1)
+}
+
+test "a mark outlasts another alternative, but not setting the field anew" {
+  var scan = with_marks(close_bill(), [at("net", 1), at("net", 1)])
+  expect choose(bill(), scan, margin: 2000).inspect == at("total", 1)
+  scan.offer("net", 1, '9', score: -5000)
+  expect choose(bill(), scan, margin: 2000).inspect == at("total", 1)
+  scan.set("net", close_bill().fields["net"])
+  expect choose(bill(), scan, margin: 2000).inspect == at("net", 1)
+}
+
+test "the places where the runner-up differs are named from the least backed to the most" {
+  var scan = scanned_bill("17.00", "2.60", "19.60")
+  scan.offer("net", 1, '8', score: -100)
+  scan.offer("total", 0, '2', score: -700)
+  scan.offer("total", 1, '0', score: -300)
+  expect choose(bill(), scan, margin: 2000).verdict is :too_close(choice)
+    and choice.lead == :exactly(1100)
+  expect choose(bill(), scan, margin: 1000).verdict is :accepted(_)
+  positions = [at("net", 1), at("total", 1), at("total", 0)]
+  expect_named_in_turn(positions, bill(), scan, margin: each(2000, 1000))
+}
+
+test "a tie for the next place goes to the first in the form's order, and then by index" {
+  var scan = scanned_bill("17.00", "2.60", "19.60")
+  scan.offer("total", 1, '0', score: -100)
+  scan.offer("total", 0, '2', score: -100)
+  scan.offer("net", 1, '8', score: -100)
+  positions = [at("net", 1), at("total", 0), at("total", 1)]
+  expect_named_in_turn(positions, bill(), scan, work_limit: each(0, 100))
+}
+
+// The total's true 5 wasn't offered.
+fn bill_missing_a_five() -> Scan {
+  var scan = scanned_bill("13.00", "2.60", "16.60")
+  scan.offer("net", 1, '8', score: -1500)
+  scan.offer("tax", 0, '3', score: -2700)
+  scan.offer("total", 1, '8', score: -900)
+  scan
+}
+
+test "when the work runs out, the closest calls are named in turn" {
+  scan = bill_missing_a_five()
+  expect choose(bill(), scan, margin: 2000, work_limit: 0).verdict == :out_of_work(none)
+  expect_named_in_turn([at("total", 1), at("net", 1), at("tax", 0)], bill(), scan, work_limit: 0)
+}
+
+test "when the work runs out on a field that doesn't fit, the next call is in the same fields" {
+  var scan = Scan()
+  scan.set_text("ref", "4")
+  scan.offer("ref", 0, '9', score: -1)
+  scan.set_text("day", "270231")
+  scan.offer("day", 3, '3', score: -200)
+  scan.offer("day", 4, '2', score: -100)
+  form = Form([Field("ref", :digits), Field("day", :date("YYMMDD"))])
+  expect_named_in_turn([at("day", 4), at("day", 3)], form, scan, work_limit: 0)
+}
+
+test "with no valid reading, a marked position isn't named, and nor is another" {
+  form = Form([Field("ref", :digits)])
+  var scan = Scan()
+  scan.set_text("ref", each("1O", "1OO"))
+  plain = choose(form, scan, margin: 2000)
+  expect plain.verdict is :no_valid_reading(_) and plain.inspect == at("ref", 1)
+
+  scan.mark_illegible(at("ref", 1))
+  expect choose(form, scan, margin: 2000) == Report { ..plain, inspect: none }
+  scan.confirm(at("ref", 1), 'Q')
+  expect choose(form, scan, margin: 2000) == plain
 }
