@@ -6,7 +6,7 @@ import ./marks { Marks }
 import ./pages { Page, Record }
 import ./rules/forms { Form }
 import ./scans { Position, ScanError }
-import ./search/inspection { closest_call_in }
+import ./search/inspection { closest_call_among, closest_call_in }
 import ./search/search { Search }
 import ./search/slots { Slot }
 import ./search/splitting { is_split_of }
@@ -92,6 +92,25 @@ pub fn where_to_look(
   }
 
   panic("each position is in some group")
+}
+
+// Where to look when the usual position is marked. It's none if every useful one is.
+pub fn where_else_to_look(
+  over_limit: [Correction],
+  fields: [Text],
+  searches: [Search],
+  marks: Marks,
+) -> Position? {
+  if over_limit.first_where(each => not marks.has(each.position)) is some(correction) {
+    return correction.position
+  }
+
+  compared = Set.of(fields)
+  closest_call_among(searches.flat_map(search => {
+    search.group.slots.filter(
+      slot => compared.has(slot.position.field) and not marks.has(slot.position)
+    )
+  }))
 }
 
 // Claims are written in these terms.

@@ -9,6 +9,7 @@ part readings_proofs
 
 import ./corrections
 import ./holds { are_those_over, has_rivals }
+import ./marks { Marks }
 import ./pages { Page, Record, has_just_the_fields, is_on, is_valid, page_of, score_on }
 import ./records { are_searches_of, chosen_picks, has_choices, tells_apart }
 import ./rules/check_digits
@@ -257,7 +258,7 @@ pub fn choose(
     work: work + searches.sum(search => search.steps),
   }
 
-  apply_limits(report, limits, form, page, searches)
+  apply_limits(report, limits, form, page, searches, marks)
 }
 
 // Holds the page if its best record overrules the scanner too far.
@@ -267,6 +268,7 @@ fn apply_limits(
   form: Form,
   page: Page,
   searches: [Search],
+  marks: Marks,
 ) -> Report {
   spec plain = old report
   spec are_true = are_searches_of(searches, form, page) and plain.verdict is not :held(_)
@@ -299,11 +301,15 @@ fn apply_limits(
 
   costliest = over_limit.first() else return report
   fields = holds.fields_to_compare(form, searches, over_limit)
-  Report {
-    verdict: :held(Hold { choice, over_limit, fields }),
-    inspect: holds.where_to_look(costliest, limits, form, page, searches),
-    work: report.work,
+  usual = holds.where_to_look(costliest, limits, form, page, searches)
+  inspect = if marks.has(usual) {
+    // A held page always names a position, even if all the useful ones are marked.
+    holds.where_else_to_look(over_limit, fields, searches, marks) else usual
+  } else {
+    usual
   }
+
+  Report { verdict: :held(Hold { choice, over_limit, fields }), inspect, work: report.work }
 }
 
 fn judge(form: Form, page: Page, searches: [Search], margin: Margin) -> Verdict {

@@ -61,6 +61,13 @@ pub fn closest_call_in(group: Group, marks: Marks) -> Position? {
   group.slots[try closest_call(group, group.first_choices(), marks)].position
 }
 
+// The same, among the slots of several groups, whose fields may be interleaved in the form.
+pub fn closest_call_among(slots: [Slot]) -> Position? {
+  slots
+    .filter(slot => slot.options.size > 1)
+    .min_by(slot => (advantage(slot, 0, over: 1), slot.field, slot.position.index))?.position
+}
+
 // Any slot where the two differ tells them apart. The one where the scanner backs the best least is
 // the likeliest to be wrong, and if a check overruled the scanner there, other rivals dispute it
 // too.
@@ -93,7 +100,11 @@ fn closest_call(group: Group, ranks: [Size], marks: Marks) -> Size? {
 // The lowest goes first: unmarked slots, and then those where one option is least ahead of the
 // other.
 fn priority(slot: Slot, rank: Size, over: Size, marks: Marks) -> (Bool, Int) {
-  (marks.has(slot.position), slot.options[rank].score - slot.options[over].score)
+  (marks.has(slot.position), advantage(slot, rank, over))
+}
+
+fn advantage(slot: Slot, rank: Size, over: Size) -> Int {
+  slot.options[rank].score - slot.options[over].score
 }
 
 // The two differ at this slot, and nowhere that they differ is the best less far ahead.

@@ -1,6 +1,8 @@
 // Pages with characters that a person can't read either.
 
-import readings { Check, Correction, Field, Form, Position, Report, Scan, ScanError, choose }
+import readings {
+  Alternative, Check, Correction, Field, Form, Limits, Position, Report, Scan, ScanError, choose,
+}
 
 fn at(field: Str, index: Size) -> Position { Position { field, index } }
 
@@ -69,10 +71,11 @@ fn expect_named_in_turn(
   take scan: Scan,
   margin: Int = 2000,
   work_limit: Int = readings.default_work_limit,
+  limits: Limits = Limits {},
 ) {
-  plain = choose(form, scan, margin, work_limit)
+  plain = choose(form, scan, margin, work_limit, limits)
   for position in positions + [positions[0]] {
-    expect choose(form, scan, margin, work_limit) == Report { ..plain, inspect: position }
+    expect choose(form, scan, margin, work_limit, limits) == Report { ..plain, inspect: position }
     scan.mark_illegible(position)
   }
 }
@@ -164,4 +167,26 @@ test "with no valid reading, a marked position isn't named, and nor is another" 
   expect choose(form, scan, margin: 2000) == Report { ..plain, inspect: none }
   scan.confirm(at("ref", 1), 'Q')
   expect choose(form, scan, margin: 2000) == plain
+}
+
+test "a held page names its corrections over the limit next, and then the closest calls" {
+  (scan, limits) = (bill_missing_a_five(), Limits { page: 2000 })
+  expect choose(bill(), scan, margin: 2000, limits: limits).verdict is :held(hold)
+    and hold.choice.best.fields.get("tax") == "3.60"
+  expect_named_in_turn([at("total", 1), at("tax", 0), at("net", 1)], bill(), scan, limits: limits)
+}
+
+test "a held page's next closest call is in any of the fields to compare, and in no other" {
+  // A check connects a to c, and none connects b or d. Only d has no correction.
+  form = Form(["a", "b", "c", "d"].map(name => Field(name, :digits)), [Check.in_order(["a", "c"])])
+  var scan = Scan()
+  doubt: List<Alternative> = [Alternative('1', 0), Alternative('7', -500)]
+  scan.set("a", [[Alternative('O', 0), Alternative('0', -2500)]])
+  scan.set("b", [doubt, [Alternative('O', 0), Alternative('0', -3000)], doubt])
+  scan.set("c", [doubt, [Alternative('1', 0), Alternative('7', -499)]])
+  scan.set("d", [[Alternative('1', 0), Alternative('7', -1)]])
+
+  corrections = [at("b", 1), at("a", 0)]
+  closest_calls: List<Position> = [at("c", 1), at("b", 0), at("b", 2), at("c", 0)]
+  expect_named_in_turn(corrections + closest_calls, form, scan, limits: Limits { page: 2000 })
 }
