@@ -7,7 +7,9 @@ import readings {
   choose,
 }
 import ./plain_rules { Rule, fits, has_right_length, is_odd, suits }
-import ./random_pages { Page, coded_page, dense_page, large_page, marred_page, varied_page }
+import ./random_pages {
+  Page, coded_page, dense_page, large_page, marred_page, summed_page, varied_page,
+}
 
 // A record is a text for each field, and each has its score.
 type Records = Map<List<Text>, Int>
@@ -400,11 +402,12 @@ fn expect_agreement(page: Page, margin: Int) -> List<Text> {
   })
 }
 
-type Style = dense | varied | large | coded | marred
+type Style = dense | summed | varied | large | coded | marred
 
 fn random_page(edit rng: random.Rng, style: Style) -> Page {
   match style {
     :dense => dense_page(edit rng)
+    :summed => summed_page(edit rng)
     :varied => varied_page(edit rng)
     :large => large_page(edit rng)
     :coded => coded_page(edit rng)
@@ -475,6 +478,118 @@ test "pages are held in place of each verdict that has a best record" {
   }
 
   expect counts.size == 3 and counts.all((_, count) => count >= 50)
+}
+
+// The positions in these fields that have a measure, from the least measure to the greatest. A tie
+// goes to the first in the form's order, and then by index.
+fn ranked_by(page: Page, fields: [Int], measure: fn(Int, Int) -> Int?) -> List<Position> {
+  var places = List<(Int, Int, Size)>()
+  for field in fields {
+    for index in 0..page.offered[field].size {
+      if measure(field, index) is some(amount) { places.push((amount, field, index)) }
+    }
+  }
+
+  places.sorted().map(((_, field, index)) => Position { field: page.fields[field].name, index })
+}
+
+// The positions in these fields where two characters suit, with the closest call first. Without a
+// record, it goes by the first choices.
+fn calls_in(page: Page, fields: [Int], record: Reading?) -> List<Position> {
+  chosen = record.map(chars_of)
+  ranked_by(page, fields, (field, index) => {
+    scores = scores_at(page, field, index)
+    if scores.size < 2 { return none }
+    char = chosen.map(chars => chars[field][index])
+      else (try scores.entry_list().max_by(entry => entry.value)).key
+    scores[char]
+      - try scores
+        .filter_map((other, score) => {
+          if other == char { none } else { score }
+        })
+        .max()
+  })
+}
+
+// The positions that may take the place of the one that an unmarked page names, in order.
+fn places_to_look(plain: Report, usual: Position, page: Page) -> List<Position> {
+  choice = match plain.verdict {
+    :no_valid_reading(_) => return []
+    :held(hold) => {
+      compared = page.indexes().filter(field => hold.fields.has(page.fields[field].name))
+      return hold.over_limit.map(each => each.position) + calls_in(page, compared, none)
+    }
+    :accepted(made) | :too_close(made) => some(made)
+    :out_of_work(made) => made
+  }
+
+  if choice is some(made) and made.runner_up is some(runner_up) {
+    (best, rival) = (chars_of(made.best), chars_of(runner_up))
+    return ranked_by(page, page.indexes(), (field, index) => {
+      (ours, theirs) = (best[field][index], rival[field][index])
+      scores = scores_at(page, field, index)
+      if ours == theirs { none } else { scores[ours] - scores[theirs] }
+    })
+  }
+
+  own = page.fields.find_where(field => field.name == usual.field) else panic("no such field")
+  calls_in(page, connected_to(page, own), choice?.best)
+}
+
+// What a report has to become when these positions are marked.
+fn with_marks(plain: Report, page: Page, marked: Set<Position>) -> Report {
+  usual = plain.inspect else return plain
+  if not marked.has(usual) { return plain }
+  if plain.verdict is :no_valid_reading(_) { return Report { ..plain, inspect: none } }
+  next = places_to_look(plain, usual, page).first_where(position => not marked.has(position))
+  Report { ..plain, inspect: next else usual }
+}
+
+// Some positions start out marked, and then a person can't read any that they're sent to. Returns
+// the kind of page each time that they're sent on to another.
+fn try_marks(style: Style, seed: u64) -> List<Text> {
+  var rng = random.new(seed), kinds = List<Text>()
+  page = random_page(edit rng, style)
+  (form, unmarked, margin) = (form_of(page), scan_of(page), rng.below(6))
+  for work_limit in [0, 2, enough_work] {
+    limits = random_limits(edit rng, page, choose(form, unmarked, margin, work_limit))
+    plain = choose(form, unmarked, margin, work_limit, limits)
+    everywhere = ranked_by(page, page.indexes(), (_, _) => 0)
+    var scan = copy unmarked, marked = Set.of(everywhere.filter(_ => rng.chance(0.2)))
+    for position in marked { scan.mark_illegible(position) }
+    loop {
+      report = choose(form, scan, margin, work_limit, limits)
+      expect report == with_marks(plain, page, marked)
+      position = report.inspect else break
+      if not marked.add(position) { break }
+      scan.mark_illegible(position)
+      if position == plain.inspect { continue }
+      kinds.push(match report.verdict {
+        :held(hold) if hold.over_limit.any(each => each.position == position) => "correction"
+        :held(_) => "held"
+        :out_of_work(none) => "no record"
+        :out_of_work(_) | :accepted(Choice { runner_up: none, .. }) => "no runner-up"
+        else => "runner-up"
+      })
+    }
+  }
+
+  kinds
+}
+
+test "any marks get the model's answer" (seed: u64) {
+  for style in Style.all { _ = try_marks(style, seed) }
+}
+
+test "marks send a person on in each way that they can" {
+  var counts = Map<Text, Int>()
+  for seed in 0..200 {
+    for style in Style.all {
+      for kind in try_marks(style, u64(seed)) { counts.increment(kind) }
+    }
+  }
+
+  expect counts.size == 5 and counts.all((_, count) => count >= 30)
 }
 
 test "a report doesn't depend on the order in which things were offered" (style: Style, seed: u64) {

@@ -39,6 +39,18 @@ pub fn dense_page(edit rng: random.Rng) -> Page {
   page
 }
 
+// A sum whose digits may each be 0 or 1, so any two valid records differ in more than one place.
+pub fn summed_page(edit rng: random.Rng) -> Page {
+  spread = [4, 40][rng.below(2)]
+  Page {
+    fields: ["a", "b", "c"].map(name => Field(name, :digits)),
+    rules: [:sum([0, 1], 2, [])],
+    offered: List.filled_by(3, _ => List.filled_by(2, _ => {
+      "01".chars.map(char => Alternative(char, rng.below(spread)))
+    })),
+  }
+}
+
 // A few fields of any format, with checks of any kind.
 pub fn varied_page(edit rng: random.Rng) -> Page {
   var original = Original {}
