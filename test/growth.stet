@@ -1,7 +1,7 @@
 // Times pairs of jobs that should take about as long as each other, to catch a cost that grows with
 // the wrong thing. Comparing two times makes the speed of the machine irrelevant.
 
-import readings { Alternative, Check, Field, Form, Format, Limits, Scan, choose }
+import readings { Alternative, Check, Field, Form, Format, Limits, Position, Scan, choose }
 
 fn time_of<E>(job: fn() fails E) -> Duration {
   start = Clock.monotonic()
@@ -113,6 +113,26 @@ fn hold_page(size: Size) {
   }
 }
 
+// Each field has a correction and a close call, and all are marked. Then each is scanned again.
+fn mark_page(size: Size) {
+  names = List.filled_by(size, row => "row {row}")
+  var scan = Scan()
+  for name in names {
+    scan.set(name, [
+      [Alternative('O', 0), Alternative('0', -1)],
+      [Alternative('3', 0), Alternative('8', -1)],
+    ])
+    for index in 0..2 { scan.mark_illegible(Position { field: name, index }) }
+  }
+
+  form = Form(names.map(name => Field(name, :digits)))
+  if choose(form, scan, margin: 0, limits: Limits { page: 0 }).verdict is not :held(_) {
+    panic("it wasn't held")
+  }
+
+  for name in names { scan.set_text(name, "03") }
+}
+
 fn main() -> u8 {
   words = ["W", "X", "Y", "Z"].map(letter => letter.repeat(10))
   towns = List.filled_by(40_000, number => "TOWN {number.zero_pad(5)}")
@@ -140,6 +160,13 @@ fn main() -> u8 {
         for _ in 0..100 { hold_page(200) }
       },
       () => hold_page(20_000),
+    ),
+    is_as_quick(
+      "many marks",
+      () => {
+        for _ in 0..100 { mark_page(200) }
+      },
+      () => mark_page(20_000),
     ),
   ] + Dimension.all.map(grows_in_step)
 

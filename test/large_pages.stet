@@ -1,7 +1,7 @@
 // Runs large and hard pages at the default work limit, and prints how long each takes.
 
 import readings {
-  Alternative, Check, Field, Form, Limits, Report, Scan, choose, default_work_limit,
+  Alternative, Check, Field, Form, Limits, Position, Report, Scan, choose, default_work_limit,
 }
 
 // Each character could also be the digit that's two higher, so no doubt can change a sum's parity.
@@ -95,6 +95,30 @@ fn holds_every_row(report: Report, rows: Size) -> Bool {
     and report.inspect?.field == "row {rows - 1}"
 }
 
+// Each row has a letter that must be a digit, and then a doubt. Only the very last isn't marked.
+fn names_the_last_unmarked(
+  rows: Size,
+  limits: Limits,
+  checks_of: fn([Text]) -> List<Check>,
+) -> Bool {
+  names = List.filled_by(rows, row => "row {row}")
+  last = Position { field: names[rows - 1], index: 1 }
+  var scan = Scan()
+  for name in names {
+    scan.set(name, [
+      [Alternative('O', 0), Alternative('0', -1)],
+      [Alternative('0', 0), Alternative('8', -1)],
+    ])
+    for index in 0..2 {
+      position = Position { field: name, index }
+      if position != last { scan.mark_illegible(position) }
+    }
+  }
+
+  form = Form(names.map(name => Field(name, :digits)), checks_of(names))
+  choose(form, scan, margin: 50, work_limit: 0, limits).inspect == last
+}
+
 fn timed<E>(name: Str, is_right: fn() -> Bool fails E) {
   start = Clock.monotonic()
   if not is_right() { panic("a wrong answer for {name}") }
@@ -138,5 +162,13 @@ fn main() {
 
   timed("a sum of 200,000 rows held", () => {
     holds_every_row(overruled_rows(200_000, names => [Check.sum(names[1..], names[0])]), 200_000)
+  })
+
+  timed("200,000 separate rows held and marked", () => {
+    names_the_last_unmarked(200_000, Limits { page: 0 }, _ => [])
+  })
+
+  timed("a sum of 200,000 rows marked", () => {
+    names_the_last_unmarked(200_000, Limits {}, names => [Check.sum(names[1..], names[0])])
   })
 }
