@@ -101,6 +101,17 @@ pub fn where_else_to_look(
   searches: [Search],
   marks: Marks,
 ) -> Position? {
+  claim if result is some(position) {
+    not marks.has(position)
+      and ((any each in over_limit { each.position == position }) or any search in searches {
+        any slot in search.group.slots { slot.position == position and slot.options.size > 1 }
+      })
+  }
+
+  claim if result is none {
+    every each in over_limit { marks.has(each.position) }
+  }
+
   if over_limit.first_where(each => not marks.has(each.position)) is some(correction) {
     return correction.position
   }
@@ -174,6 +185,17 @@ pub proof fn the_list_shows_what_is_over(
     are_those_over(list, corrections, limits)
   claim (list.size > 0) == limits.are_broken_by(form, page, record)
   claim every each in list { has_rivals(form, page, each.position) }
+}
+
+pub proof fn each_doubt_has_rivals(searches: [Search], form: Form, page: Page) {
+  require is_split_of(groups_of(searches), form, page)
+  claim every search in searches {
+    every slot in search.group.slots {
+      if slot.options.size > 1 { has_rivals(form, page, slot.position) }
+    }
+  } by {
+    two_options_are_rivals(slot, form, page)
+  }
 }
 
 proof fn two_options_are_rivals(slot: Slot, form: Form, page: Page) {

@@ -220,6 +220,15 @@ pub fn choose(
     }
   }
 
+  // Nobody is sent back to a character that they couldn't read, while a look elsewhere would help.
+  claim if succeeds and result.inspect is some(position) and scan.is_illegible(position) {
+    match result.verdict {
+      :no_valid_reading(_) => false
+      :held(hold) => every each in hold.over_limit { scan.is_illegible(each.position) }
+      else => true
+    }
+  }
+
   page = page_of(form, scan)
   holds.check_names(limits, form)
   marks = scans.marks_of(scan)
@@ -275,6 +284,13 @@ fn apply_limits(
   claim result.work == plain.work and identical(result.verdict.choice(), plain.verdict.choice())
   claim result.verdict is :held(_) or identical(result, plain)
   claim if are_true
+      and result.verdict is :held(hold)
+      and result.inspect is some(position)
+      and marks.has(position) {
+    every each in hold.over_limit { marks.has(each.position) }
+  }
+
+  claim if are_true
       and plain.verdict.choice() is some(choice)
       and choice.best.is_true_to(form, page) {
     (result.verdict is :held(_)) == limits.are_broken_by(form, page, choice.best.fields.values())
@@ -302,6 +318,7 @@ fn apply_limits(
   costliest = over_limit.first() else return report
   fields = holds.fields_to_compare(form, searches, over_limit)
   usual = holds.where_to_look(costliest, limits, form, page, searches)
+  proof if are_true { holds.each_doubt_has_rivals(searches, form, page) }
   inspect = if marks.has(usual) {
     // A held page always names a position, even if all the useful ones are marked.
     holds.where_else_to_look(over_limit, fields, searches, marks) else usual

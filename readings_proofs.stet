@@ -190,3 +190,37 @@ pub proof fn limits_only_hold(
       and (report.verdict is :held(_) or identical(report, plain))
   }
 }
+
+// Marks change nothing in a report but the position that's named.
+pub proof fn marks_only_move_the_position(
+  form: Form,
+  a: Scan,
+  b: Scan,
+  margin: Margin,
+  work_limit: Work,
+  limits: Limits,
+) {
+  require identical(a.fields, b.fields)
+  claim if choose(form, a, margin, work_limit, limits) returns first
+      and choose(form, b, margin, work_limit, limits) returns second {
+    identical(first.verdict, second.verdict) and first.work == second.work
+  }
+}
+
+// If the position that would be named without marks isn't marked, it's still the one that's named.
+pub proof fn an_unmarked_position_stays(
+  form: Form,
+  unmarked: Scan,
+  scan: Scan,
+  margin: Margin,
+  work_limit: Work,
+  limits: Limits,
+) {
+  require identical(unmarked.fields, scan.fields)
+  require every position: Position { not unmarked.is_illegible(position) }
+  claim if choose(form, unmarked, margin, work_limit, limits) returns plain
+      and choose(form, scan, margin, work_limit, limits) returns report
+      and not (plain.inspect is some(usual) and scan.is_illegible(usual)) {
+    report.inspect == plain.inspect
+  }
+}

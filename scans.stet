@@ -42,10 +42,15 @@ ScanError is Shown {
   }
 }
 
-pub fn Scan.new() -> Scan { Scan { fields: Map(), marks: Marks() } }
+pub fn Scan.new() -> Scan {
+  claim every position: Position { not result.is_illegible(position) }
+
+  Scan { fields: Map(), marks: Marks() }
+}
 
 pub fn Scan.set(edit self, field: Str, take positions: List<List<Alternative>>) {
   claim @fields.get(field) == old positions and @differs_only_in(old self, field)
+  claim @has_lost_the_marks_in(old self, field)
 
   @fields[field] = positions
   @marks.clear_field(field)
@@ -53,7 +58,7 @@ pub fn Scan.set(edit self, field: Str, take positions: List<List<Alternative>>) 
 
 // Gives a field one alternative at each position, with a score of 0.
 pub fn Scan.set_text(edit self, field: Str, text: Str) {
-  claim @differs_only_in(old self, field)
+  claim @differs_only_in(old self, field) and @has_lost_the_marks_in(old self, field)
   claim @fields.get(field) is some(positions)
     and positions.size == text.char_count()
     and every index, char in text.chars.remaining() { is_certain(positions[index], char) }
@@ -68,6 +73,8 @@ pub fn Scan.offer(edit self, field: Str, index: Size, char: Char, score: Score) 
   claim if (old self).at(field, index) is some(earlier) {
     @at(field, index) is some(now) and now == earlier + [Alternative { char, score }]
   }
+
+  claim identical(@marks, old @marks)
 
   edit alternatives = @at(field, index) else fail :unknown_position(Position { field, index })
   alternatives.push(Alternative { char, score })
@@ -86,6 +93,10 @@ pub fn Scan.confirm(edit self, position: Position, char: Char) fails ScanError {
     @at(position.field, position.index) is some(now) and is_certain(now, char)
   }
 
+  claim every other: Position {
+    @is_illegible(other) == ((old self).is_illegible(other) and (fails or other != position))
+  }
+
   edit alternatives = @at(position.field, position.index) else fail :unknown_position(position)
   alternatives = certainly(char)
   @marks.clear_at(position)
@@ -94,6 +105,12 @@ pub fn Scan.confirm(edit self, position: Position, char: Char) fails ScanError {
 // Records that a person couldn't read the character either, so that they're sent elsewhere. The
 // mark stays until the position is confirmed or its field is set anew.
 pub fn Scan.mark_illegible(edit self, position: Position) fails ScanError {
+  claim succeeds == ((old self).at(position.field, position.index) is not none)
+  claim identical(@fields, old @fields)
+  claim every other: Position {
+    @is_illegible(other) == ((old self).is_illegible(other) or (succeeds and other == position))
+  }
+
   if @at(position.field, position.index) is none { fail :unknown_position(position) }
   @marks.add(position)
 }
@@ -117,6 +134,12 @@ spec fn is_certain(offered: [Alternative], char: Char) -> Bool {
 spec fn Scan.differs_only_in(self, before: Scan, field: Str) -> Bool {
   every other: Text {
     other == field or @fields.get(other) == before.fields.get(other)
+  }
+}
+
+spec fn Scan.has_lost_the_marks_in(self, before: Scan, field: Str) -> Bool {
+  every position: Position {
+    @is_illegible(position) == (before.is_illegible(position) and position.field != field)
   }
 }
 

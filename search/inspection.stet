@@ -14,7 +14,13 @@ pub fn position_to_inspect(search: Search, marks: Marks) -> Position? {
   claim if search.is_sound() and search.found.size > 1 {
     any index, slot in search.group.slots {
       result == slot.position
-        and is_weakest_difference(search.group, search.found[0].ranks, search.found[1].ranks, index)
+        and is_weakest_difference(
+          search.group,
+          search.found[0].ranks,
+          search.found[1].ranks,
+          marks,
+          index,
+        )
     }
   }
 
@@ -22,7 +28,7 @@ pub fn position_to_inspect(search: Search, marks: Marks) -> Position? {
   // been found, for the scanner's first choices.
   claim if search.is_sound() and standing_of(search).is_open() {
     any index, slot in search.group.slots {
-      result == slot.position and is_closest_call(search.group, leading_ranks(search), index)
+      result == slot.position and is_closest_call(search.group, leading_ranks(search), marks, index)
     }
   }
 
@@ -54,7 +60,7 @@ pub fn closest_call_in(group: Group, marks: Marks) -> Position? {
 
   claim if any slot in group.slots { slot.options.size > 1 } {
     any index, slot in group.slots {
-      result == slot.position and is_closest_call(group, group.first_choices(), index)
+      result == slot.position and is_closest_call(group, group.first_choices(), marks, index)
     }
   }
 
@@ -63,6 +69,11 @@ pub fn closest_call_in(group: Group, marks: Marks) -> Position? {
 
 // The same, among the slots of several groups, whose fields may be interleaved in the form.
 pub fn closest_call_among(slots: [Slot]) -> Position? {
+  claim (result is none) == every slot in slots { slot.options.size == 1 }
+  claim if result is some(position) {
+    any slot in slots { slot.position == position and slot.options.size > 1 }
+  }
+
   slots
     .filter(slot => slot.options.size > 1)
     .min_by(slot => (advantage(slot, 0, over: 1), slot.field, slot.position.index))?.position
@@ -73,7 +84,7 @@ pub fn closest_call_among(slots: [Slot]) -> Position? {
 // too.
 fn weakest_difference(group: Group, best: [Size], rival: [Size], marks: Marks) -> Size? {
   claim if group.has(best) and group.has(rival) and best != rival {
-    result is some(slot) and is_weakest_difference(group, best, rival, slot)
+    result is some(slot) and is_weakest_difference(group, best, rival, marks, slot)
   }
 
   slots = group.all_slots().filter(slot => best[slot] != rival[slot])
@@ -83,7 +94,7 @@ fn weakest_difference(group: Group, best: [Size], rival: [Size], marks: Marks) -
 // With no rival to go by, this is the slot whose chosen character is least ahead of another.
 fn closest_call(group: Group, ranks: [Size], marks: Marks) -> Size? {
   claim if group.has(ranks) and any slot in group.slots { slot.options.size > 1 } {
-    result is some(slot) and is_closest_call(group, ranks, slot)
+    result is some(slot) and is_closest_call(group, ranks, marks, slot)
   }
 
   slots = group.all_slots().filter(slot => group.slots[slot].options.size > 1)
@@ -107,31 +118,60 @@ fn advantage(slot: Slot, rank: Size, over: Size) -> Int {
   slot.options[rank].score - slot.options[over].score
 }
 
-// The two differ at this slot, and nowhere that they differ is the best less far ahead.
-pub spec fn is_weakest_difference(group: Group, best: [Size], rival: [Size], slot: Int) -> Bool {
+// The two differ at this slot, and it's unmarked if any such slot is. Of those that are marked as
+// it is, there's none where the best is less far ahead.
+pub spec fn is_weakest_difference(
+  group: Group,
+  best: [Size],
+  rival: [Size],
+  marks: Marks,
+  slot: Int,
+) -> Bool {
   0 <= slot < best.size == rival.size
     and best[slot] != rival[slot]
     and every other in 0..best.size {
       best[other] == rival[other]
-        or group.score_at(slot, best) - group.score_at(slot, rival)
-          <= group.score_at(other, best) - group.score_at(other, rival)
+        or (is_marked(group, marks, slot), group.score_at(slot, best) - group.score_at(slot, rival))
+          <= (
+            is_marked(group, marks, other),
+            group.score_at(other, best) - group.score_at(other, rival),
+          )
     }
 }
 
-// No change of one character costs less than some change at this slot does.
-spec fn is_closest_call(group: Group, ranks: [Size], slot: Int) -> Bool {
+// The slot is unmarked if any with a doubt is. Of those that are marked as it is, no change of one
+// character costs less than some change at this slot does.
+spec fn is_closest_call(group: Group, ranks: [Size], marks: Marks, slot: Int) -> Bool {
   0 <= slot < ranks.size == group.slots.size and any rank, option in group.slots[slot].options {
     rank != ranks[slot]
-      and no_change_costs_less(group, ranks, group.score_at(slot, ranks) - option.score)
+      and no_change_comes_before(
+        group,
+        ranks,
+        marks,
+        slot,
+        group.score_at(slot, ranks) - option.score,
+      )
   }
 }
 
-spec fn no_change_costs_less(group: Group, ranks: [Size], cost: Int) -> Bool {
-  every slot in 0..min(ranks.size, group.slots.size) {
-    every rank, option in group.slots[slot].options {
-      rank == ranks[slot] or cost <= group.score_at(slot, ranks) - option.score
+spec fn no_change_comes_before(
+  group: Group,
+  ranks: [Size],
+  marks: Marks,
+  slot: Int,
+  cost: Int,
+) -> Bool {
+  every other in 0..min(ranks.size, group.slots.size) {
+    every rank, option in group.slots[other].options {
+      rank == ranks[other]
+        or (is_marked(group, marks, slot), cost)
+          <= (is_marked(group, marks, other), group.score_at(other, ranks) - option.score)
     }
   }
+}
+
+spec fn is_marked(group: Group, marks: Marks, slot: Int) -> Bool {
+  0 <= slot < group.slots.size and marks.has(group.slots[slot].position)
 }
 
 spec fn leading_ranks(search: Search) -> List<Size> {
