@@ -225,7 +225,12 @@ pub fn choose(
     match result.verdict {
       :no_valid_reading(_) => false
       :held(hold) => every each in hold.over_limit { scan.is_illegible(each.position) }
-      else => true
+      :accepted(choice) | :too_close(choice) => every other: Position {
+        if choice.runner_up is some(rival) and tells_apart(other, choice.best, rival) {
+          scan.is_illegible(other)
+        }
+      }
+      :out_of_work(_) => true
     }
   }
 
@@ -350,6 +355,7 @@ fn judge(form: Form, page: Page, searches: [Search], margin: Margin) -> Verdict 
   claim if are_true and result.choice() is some(choice) and choice.runner_up is some(rival) {
     standing.weakest(searches) is some(index)
       and differ_as_found(searches[index], choice.best, rival)
+      and differ_only_as_found(searches[index], choice.best, rival)
   }
 
   claim if are_true and result is :no_valid_reading(obstacle) {
@@ -405,6 +411,7 @@ fn judge(form: Form, page: Page, searches: [Search], margin: Margin) -> Verdict 
 
     if runner_up is some(rival) and weakest is some(index) {
       the_runner_up_differs(form, page, searches, index, best, rival)
+      the_runner_up_differs_nowhere_else(form, page, searches, index, best, rival)
     }
   }
 

@@ -156,6 +156,85 @@ spec fn differ_as_found(search: Search, best: Reading, rival: Reading) -> Bool {
   }
 }
 
+proof fn the_runner_up_differs_nowhere_else(
+  form: Form,
+  page: Page,
+  searches: [Search],
+  index: Size,
+  best: Reading,
+  rival: Reading,
+) {
+  spec groups = groups_of(searches)
+  spec ours = chosen_picks(searches, none)
+  spec theirs = chosen_picks(searches, index)
+
+  require are_searches_of(searches, form, page), index < searches.size, has_choices(searches, index)
+  require all_spell(groups, ours, best.fields.values()),
+    all_spell(groups, theirs, rival.fields.values())
+  require best.is_true_to(form, page), rival.is_true_to(form, page)
+
+  claim differ_only_as_found(searches[index], best, rival)
+
+  prove every home, group in groups {
+    every at, slot in group.slots {
+      if tells_apart(slot.position, best, rival) {
+        home == index and ours[home][at] != theirs[home][at]
+      }
+    }
+  } by {
+    a_reading_shows_a_slot(form, page, group, ours[home], best, at)
+    a_reading_shows_a_slot(form, page, group, theirs[home], rival, at)
+  }
+
+  prove every position: Position {
+    if tells_apart(position, best, rival) {
+      any group in groups {
+        any slot in group.slots { slot.position == position }
+      }
+    }
+  } by {
+    if tells_apart(position, best, rival) {
+      a_character_has_a_slot(form, page, groups, best, position)
+    }
+  }
+}
+
+// These records differ only where the search's first two combinations do.
+spec fn differ_only_as_found(search: Search, best: Reading, rival: Reading) -> Bool {
+  search.found is [first, second, ..] and every position: Position {
+    if tells_apart(position, best, rival) {
+      any at, slot in search.group.slots {
+        slot.position == position and first.ranks.get(at) != second.ranks.get(at)
+      }
+    }
+  }
+}
+
+proof fn a_character_has_a_slot(
+  form: Form,
+  page: Page,
+  groups: [Group],
+  reading: Reading,
+  position: Position,
+) {
+  require splitting.is_split_of(groups, form, page), reading.is_true_to(form, page)
+  require reading.char_at(position) is not none
+  claim any group in groups {
+    any slot in group.slots { slot.position == position }
+  }
+
+  field = form.fields.find_where(each => each.name == position.field) else 0
+  prove field < page.size and form.fields[field].name == position.field
+  prove reading.fields.get(position.field) == reading.fields.values()[field]
+  prove position.index < page[field].size
+  prove splitting.is_in_one_group(field, groups)
+  prove every group in groups {
+    if group.spans.get(field) is some(span) {
+      group.slots.get(span.start + position.index)?.position == position
+    }
+  }
+}
+
 proof fn a_reading_shows_a_slot(
   form: Form,
   page: Page,
