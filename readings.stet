@@ -225,12 +225,12 @@ pub fn choose(
     match result.verdict {
       :no_valid_reading(_) => false
       :held(hold) => every each in hold.over_limit { scan.is_illegible(each.position) }
-      :accepted(choice) | :too_close(choice) => every other: Position {
+      :accepted(choice) | :too_close(choice) | :out_of_work(some(choice)) => every other: Position {
         if choice.runner_up is some(rival) and tells_apart(other, choice.best, rival) {
           scan.is_illegible(other)
         }
       }
-      :out_of_work(_) => true
+      :out_of_work(none) => true
     }
   }
 
