@@ -22,3 +22,26 @@ These follow the tickets or are already admitted, but could hurt a user.
 - **When the work runs out after the best record is found, a costly correction is named ahead of the closest call.** Take the bill in case 5 of the ticket on marks, with a work limit of 4 and a margin of 20,000. It names index 0 of tax, where the two characters are 2,700 apart, and not index 1 of total, where they're 900 apart. The claims mean this, but the tickets define a closest call only as the two best characters being nearest in score.
 - **A character that its check can never take may use up all the work.** Take an `:anything` field under `:luhn`, scanned as `4111111111111O11`, where each digit has two alternatives (-900 and -1,000) and the letter O has none. It's out of work after 100,000 tries, and names index 0, not the O.
 - **A long invoice with no mistake in it can take the whole work limit.** Take a right sum of rows of `13.30`, where each 3 may be an 8 (-2,500), at a margin of 2,000. No rival can be within the margin, but the search goes on for a runner-up, as README.md says that it does. It's accepted after 0.3 s for 10 rows, 2.4 s for 100 and 24 s for 1,000.
+
+## 2027-01-09, at c8195ac
+I found two more bugs: one in where a person is sent, and one in speed. I found no wrong record, lead or verdict, and no panic. The code is as it was for the review above, so its bugs are still open. First choices score 0, indexes count from 0, and the margin is 2,000 unless it's given.
+
+**What I tried,** all from a separate program that imports the package. I followed a person who always reads rightly through pages where the work runs out, and through held pages of dates. I tried custom checks that store a large table, up to 100,000 alternatives at one position (10 s), a work limit of 5,000,000 (75 bytes a unit), and one form shared by 2,000 tasks. I also tried well-known sample codes for every scheme, sums that mix number formats, dates with a non-ASCII layout, `score_of` at its edges, positive scores, and the gaps in README.md that the last review didn't list.
+
+### Bugs
+1. **When the work runs out on one unreadable field, the person is sent to the sound fields first.**
+   - Input: 30 rows and their total, all `:decimal(2)`, with a sum check. Each row is `130.30`, where each 3 may be an 8 (-900). The total has lost its point, and is `390900`, where each digit may be any other (-3,000).
+   - Right answer: out of work, naming a position in the total. All the work went on that field alone, which makes it the "least settled" of README.md, and SPEC.md asks for the most useful position. Confirming any one of its six digits gives no valid reading, and blames the total. Confirming a row's digit can't change the verdict.
+   - What it did: out of work, naming index 1 of the first row. It went through all 60 doubts in the rows before it named the total, so it took 61 looks where one would do.
+2. **A custom check that stores a table makes every page take time in proportion to that table.**
+   - Input: one `:digits` field, with `Check.custom("known account", ["account"], is_known(_, accounts))`. `accounts` is a `Set<Text>` of 1,000,000 ten-digit numbers, and `is_known(texts, known)` is `known.has(texts[0])`. Make the form once, and choose for 10,000 scans, each of a listed number with no doubts.
+   - Right answer: all accepted, in well under a second. Each page takes no work, and the check is one lookup. README.md has time depend on the fields and their alternatives, and says to keep the form for the next page. The same numbers as a `:one_of` took 0.08 s in all.
+   - What it did: all accepted, after 277 s. A page took 0.002 ms with 10 accounts, 1.3 ms with 100,000 and 28 ms with 1,000,000. A caller who wraps the set in `Frozen.of` gets 0.05 s in all, but nothing tells them to.
+
+**The first bug of the last review happens with dates too.** Ten `DD/MM/YYYY` dates have to be in order, with a page limit of 2,000. The first nine are `13/01/2027` to `13/09/2027`, where the 3 may be an 8 (-2,100). The last is `80/11/2027`, where the 8 may be a 3 (-2,500). No day begins with an 8, but the held page names index 1 of the first date, and takes ten looks. With `B0/11/2027` it takes one.
+
+### Gaps for the owner to decide
+- **Misread points can run the work out, though each can be mended in only one way.** README.md admits that mistakes multiply. Take a right sum of rows scanned as `13,30`, where the comma may be a point (-1,500) and each 3 may be an 8 (-900). Ten rows are accepted, but 15 are out of work with no record, and take 11 looks. Twenty take 26. With `13:30` they're all accepted at once.
+- **A misread country can run the work out, and the person is sent to digit after digit.** Take an `:anything` IBAN scanned as `OE89370400440532013000`, where the O may be a D (-3,000), and each digit may be any other (-1,000). Only the D gives a listed country, but it's out of work and names index 2. It takes 18 looks.
+- **Confirming a character sets its score to 0, and README.md doesn't say so.** That upsets the floor on `choice.best.score` that README.md suggests, if the scanner's scores are positive. Take a 1 (95), and then a 3 (60) or an 8 (55), at a margin of 20. The record scores 155, and only 95 once a person has confirmed the 3.
+- **A Luhn number or a 13-digit GS1 code that lost a digit is still "mended" and accepted,** even with a page limit of 2,000. In an `:anything` field, `400638133393`, where the last 3 may be a 0 (-900), is accepted as `400638133390`, unrivaled. README.md and a ticket both say that these need a pattern.
