@@ -195,3 +195,46 @@ test "a limit for a field that the form lacks is refused, even with no valid rea
   limits = Limits { fields: Map.of_pairs([("net", 0), ("vat", 0)]) }
   expect read_page(bill(), scan, limits) fails :limit_on_unknown_field("vat")
 }
+
+test "a point that was read as a comma is itself the place to look" {
+  var scan = scanned_bill("13.00", "2.60", "15,60")
+  scan.offer("net", 1, '8', score: -100)
+  scan.offer("total", 2, '.', score: -2500)
+  report = read_page(bill(), scan, Limits { page: 2000 })
+  expect report.verdict is :held(_) and report.inspect == at("total", 2)
+
+  scan.confirm(at("total", 2), '.')
+  expect read_page(bill(), scan, Limits { page: 2000 }).verdict is :accepted(choice)
+    and choice.best.fields.values() == ["13.00", "2.60", "15.60"]
+}
+
+test "a day that no month has is itself the place to look" {
+  names = List.filled_by(10, row => "date {row}")
+  var scan = Scan()
+  for row, name in names[..9] {
+    scan.set_text(name, "13/0{row + 1}/2027")
+    scan.offer(name, 1, '8', score: -2100)
+  }
+
+  (misread, index, right) = each(("80/11/2027", 0, '3'), ("39/11/2027", 1, '0'))
+  scan.set_text("date 9", misread)
+  scan.offer("date 9", index, Char(right), score: -2500)
+  form = Form(names.map(name => Field(name, :date("DD/MM/YYYY"))), [Check.in_order(names)])
+  report = read_page(form, scan, Limits { page: 2000 })
+  expect report.verdict is :held(_) and report.inspect == at("date 9", index)
+}
+
+test "a second point is itself the place to look, though another amount could have one there" {
+  var scan = scanned_bill("1.213.00", "2.60", "1,215.60")
+  scan.offer("net", 1, ',', score: -2500)
+  scan.offer("net", 4, '8', score: -100)
+  report = read_page(bill(), scan, Limits { page: 2000 })
+  expect report.verdict is :held(_) and report.inspect == at("net", 1)
+}
+
+test "a digit that its field could keep still sends a person to the closest call" {
+  var scan = bill_missing_a_five()
+  scan.offer("net", 1, '8', score: -1500)
+  report = read_page(bill(), scan, Limits { page: 2000 })
+  expect report.verdict is :held(_) and report.inspect == at("total", 1)
+}
