@@ -3,8 +3,9 @@
 
 import ./corrections { Correction, Cost, are_corrections_of, overrules_by_over }
 import ./marks { Marks }
-import ./pages { Page, Record }
-import ./rules/forms { Form }
+import ./pages { Page, Record, chars_of }
+import ./records { Reading }
+import ./rules/forms { Form, matchers_of }
 import ./scans { Position, ScanError }
 import ./search/inspection { closest_call_among, closest_call_in }
 import ./search/search { Search }
@@ -170,6 +171,33 @@ pub spec fn has_rivals(form: Form, page: Page, position: Position) -> Bool {
       and any a in page[field][position.index] {
         any b in page[field][position.index] { a.char != b.char }
       }
+  }
+}
+
+// The reading's field would still fit its format with a top-scoring character at the position.
+pub spec fn could_keep_a_top_character(
+  form: Form,
+  page: Page,
+  reading: Reading,
+  position: Position,
+) -> Bool {
+  page.size == form.fields.size and any field in 0..page.size {
+    form.fields[field].name == position.field
+      and position.index < page[field].size
+      and reading.fields.get(position.field) is some(text)
+      and any top in page[field][position.index] {
+        (every other in page[field][position.index] { other.score <= top.score })
+          and any changed: Text {
+            is_changed_to(top.char, position.index, chars_of(text), chars_of(changed))
+              and matchers_of(form)[field].accepts(changed)
+          }
+      }
+  }
+}
+
+spec fn is_changed_to(char: Char, index: Int, before: [Char], after: [Char]) -> Bool {
+  after.size == before.size and every at, each in after {
+    each == if at == index { char } else { before[at] }
   }
 }
 

@@ -8,7 +8,7 @@ pub module
 part readings_proofs
 
 import ./corrections
-import ./holds { are_those_over, has_rivals }
+import ./holds { are_those_over, could_keep_a_top_character, has_rivals }
 import ./marks { Marks }
 import ./pages { Page, Record, has_just_the_fields, is_on, is_valid, page_of, score_on }
 import ./records { are_searches_of, chosen_picks, has_choices, tells_apart }
@@ -197,6 +197,16 @@ pub fn choose(
     are_those_over(hold.over_limit, hold.choice.best.corrections, limits)
       and result.inspect is some(position)
       and has_rivals(form, page, position)
+  }
+
+  // Nobody is sent away from the costliest correction, if its field can't do without it.
+  claim if succeeds
+      and result.verdict is :held(hold)
+      and hold.over_limit.first() is some(costliest)
+      and not scan.is_illegible(costliest.position)
+      and page_of(form, scan) returns page {
+    result.inspect == costliest.position
+      or could_keep_a_top_character(form, page, hold.choice.best, costliest.position)
   }
 
   // Unless the page is held, looking at the position rules out the best record or the runner-up.

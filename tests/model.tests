@@ -321,12 +321,18 @@ fn expect_right_report(report: Report, margin: Int, page: Page, valid: Records) 
   }
 }
 
-fn where_to_look(page: Page, first: Correction, limits: Limits) -> Position {
+fn where_to_look(page: Page, record: Reading, first: Correction, limits: Limits) -> Position {
   own = page.fields.find_where(field => field.name == first.position.field)
     else panic("no such field")
-  top = page.offered[own][first.position.index].map(each => each.score).max()
-  does_top_suit = scores_at(page, own, first.position.index).any((_, score) => top == score)
-  if not (limits.page is some(limit) and first.cost > limit and does_top_suit) {
+  offered = page.offered[own][first.position.index]
+  top = offered.map(each => each.score).max()
+  would_still_fit = offered.any(each => {
+    var chars = record.fields[first.position.field].char_list()
+    chars[first.position.index] = each.char
+    top == each.score and fits(page.fields[own].format, Text.from_chars(chars))
+  })
+
+  if not (limits.page is some(limit) and first.cost > limit and would_still_fit) {
     return first.position
   }
 
@@ -362,7 +368,7 @@ fn with_limits(plain: Report, page: Page, limits: Limits) -> Report {
 
   Report {
     verdict: :held(Hold { choice, over_limit, fields: names_of(page, fields) }),
-    inspect: where_to_look(page, over_limit[0], limits),
+    inspect: where_to_look(page, choice.best, over_limit[0], limits),
     work: plain.work,
   }
 }
