@@ -59,10 +59,12 @@ pub fn fields_to_compare(form: Form, searches: [Search], corrections: [Correctio
     .map(field => form.fields[field].name)
 }
 
-// If the checks overruled a suitable character by more than the page allows, the real mistake is
-// probably somewhere less certain. Otherwise the correction itself is what needs a look.
+// If the checks overruled a character that its field could have kept, by more than the page allows,
+// the real mistake is probably somewhere less certain. Otherwise the correction itself is what
+// needs a look.
 pub fn where_to_look(
   correction: Correction,
+  best: Reading,
   limits: Limits,
   form: Form,
   page: Page,
@@ -73,13 +75,16 @@ pub fn where_to_look(
     has_rivals(form, page, result)
   }
 
+  claim if is_split_of(groups_of(searches), form, page) {
+    result == correction.position
+      or could_keep_a_top_character(form, page, best, correction.position)
+  }
+
   if not exceeds(correction, limits.page) { return correction.position }
   for search in searches {
     slot =
       search.group.slots.first_where(slot => slot.position == correction.position) else continue
-    is_top_suitable =
-      page[slot.field][slot.position.index].all(each => each.score <= slot.options[0].score)
-    if not is_top_suitable { return correction.position }
+    if not fits_with_top_put_back(best, slot, form, page) { return correction.position }
     proof if is_split_of(groups_of(searches), form, page) {
       prove every each in search.group.slots {
         if each.options.size > 1 { has_rivals(form, page, each.position) }
@@ -93,6 +98,30 @@ pub fn where_to_look(
   }
 
   panic("each position is in some group")
+}
+
+// Several characters may tie for the top score, and any of them will do. One that isn't among the
+// slot's options doesn't suit the position, so it needn't be tried.
+fn fits_with_top_put_back(best: Reading, slot: Slot, form: Form, page: Page) -> Bool {
+  claim if result and slot.is_true_to(form, page) {
+    could_keep_a_top_character(form, page, best, slot.position)
+  }
+
+  top = slot.options[0].score
+  if page[slot.field][slot.position.index].any(each => each.score > top) { return false }
+  slot.options.any(option => {
+    option.score == top
+      and matchers_of(form)[slot.field]
+        .fits(with_char(best.fields[slot.position.field], slot.position.index, option.char))
+  })
+}
+
+fn with_char(text: Str, index: Size, char: Char) -> Text {
+  claim is_changed_to(char, index, chars_of(text), chars_of(result))
+
+  var chars = text.char_list()
+  chars[index] = char
+  Text.from_chars(chars)
 }
 
 // Where to look when the usual position is marked. It's none if every useful one is.

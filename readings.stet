@@ -306,6 +306,14 @@ fn apply_limits(
   }
 
   claim if are_true
+      and result.verdict is :held(hold)
+      and hold.over_limit.first() is some(costliest)
+      and not marks.has(costliest.position) {
+    result.inspect == costliest.position
+      or could_keep_a_top_character(form, page, hold.choice.best, costliest.position)
+  }
+
+  claim if are_true
       and plain.verdict.choice() is some(choice)
       and choice.best.is_true_to(form, page) {
     (result.verdict is :held(_)) == limits.are_broken_by(form, page, choice.best.fields.values())
@@ -332,7 +340,7 @@ fn apply_limits(
 
   costliest = over_limit.first() else return report
   fields = holds.fields_to_compare(form, searches, over_limit)
-  usual = holds.where_to_look(costliest, limits, form, page, searches)
+  usual = holds.where_to_look(costliest, choice.best, limits, form, page, searches)
   proof if are_true { holds.each_doubt_has_rivals(searches, form, page) }
   inspect = if marks.has(usual) {
     // A held page always names a position, even if all the useful ones are marked.

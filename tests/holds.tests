@@ -232,6 +232,20 @@ test "a second point is itself the place to look, though another amount could ha
   expect report.verdict is :held(_) and report.inspect == at("net", 1)
 }
 
+test "of the characters that tie for the top, it's enough that the field could keep one" {
+  form = Form([Field("day", :date("YYYYMMDD"))], [Check.range("day", low: "20270220")])
+  var scan = Scan()
+  scan.set_text("day", "20270200")
+  scan.offer("day", 2, '1', score: 0)
+  scan.offer("day", 6, '2', score: -2500)
+
+  // February has no day 0 and no 30th, but it has a 10th.
+  (tied, position) = each(('3', at("day", 6)), ('1', at("day", 2)))
+  scan.offer("day", 6, Char(tied), score: 0)
+  report = read_page(form, scan, Limits { page: 2000 })
+  expect report.verdict is :held(_) and report.inspect == position
+}
+
 test "a digit that its field could keep still sends a person to the closest call" {
   var scan = bill_missing_a_five()
   scan.offer("net", 1, '8', score: -1500)
