@@ -111,3 +111,36 @@ test "a field that's hard to mend doesn't hide that another is unreadable" {
   form = Form([Field("hard", :decimal(2)), Field("day", :date("YYMMDD"))])
   expect blames_only(choose(form, scan, margin: 0, work_limit: 2), "day")
 }
+
+fn in_total(index: Size) -> Position { Position { field: "total", index } }
+
+// The total has lost its point, and each of its digits may be any other.
+fn invoice_without_a_point() -> (Form, Scan) {
+  rows = List.filled_by(30, row => "row {row}")
+  var scan = Scan()
+  for row in rows {
+    scan.set_text(row, "130.30")
+    for index in [1, 4] { scan.offer(row, index, '8', score: -900) }
+  }
+
+  scan.set("total", "390900".chars.map(scanned => {
+    "0123456789".chars.map(char => Alternative(char, if char == scanned { 0 } else { -3000 }))
+  }))
+
+  fields = (rows + ["total"]).map(name => Field(name, :decimal(2)))
+  (Form(fields, [Check.sum(rows, "total")]), scan)
+}
+
+test "when the work runs out on a total, the person is sent there and not to its rows" {
+  var (form, scan) = invoice_without_a_point()
+  (marked, named) = each((0, 0), (1, 1), (6, 0))
+  for index in 0..marked { scan.mark_illegible(in_total(index)) }
+  report = choose(form, scan, margin: 2000)
+  expect report.verdict == :out_of_work(none) and report.inspect == in_total(named)
+}
+
+test "one look at that total shows that it can't be read" {
+  var (form, scan) = invoice_without_a_point()
+  scan.confirm(in_total(0), '3')
+  expect blames_only(choose(form, scan, margin: 2000), "total")
+}
