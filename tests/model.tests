@@ -3,8 +3,8 @@
 
 import random
 import readings {
-  Check, Choice, Correction, Form, Format, Hold, Limits, Obstacle, Position, Reading, Report, Scan,
-  choose,
+  Check, Choice, Correction, Field, Form, Format, Hold, Limits, Obstacle, Position, Reading, Report,
+  Scan, choose,
 }
 import ./plain_rules { Rule, fits, has_right_length, is_odd, suits }
 import ./random_pages {
@@ -213,6 +213,31 @@ fn connected_to(page: Page, field: Int) -> List<Int> {
   fields.keys()
 }
 
+// Whether this much work runs out while a field is being searched by itself. Only then is a page
+// out of work though it has a check that fails from the start.
+fn runs_out_on_a_field(page: Page, work: Int) -> Bool {
+  doomed = Page {
+    fields: page.fields + [Field("blank", :anything)],
+    rules: [:odd([page.fields.size])],
+    offered: page.offered + [[]],
+  }
+
+  choose(form_of(doomed), scan_of(doomed), margin: 0, work).verdict is :out_of_work(_)
+}
+
+// The fields whose closest call is named, if it's in this one and the work ran out.
+fn least_settled(report: Report, page: Page, field: Int) -> List<Int> {
+  if not runs_out_on_a_field(page, report.work) { return connected_to(page, field) }
+
+  // A field is only searched by itself if its first choices don't fit.
+  first_choices = List.filled_by(page.offered[field].size, index => {
+    scores_at(page, field, index).map((char, score) => (-score, char)).sorted()[0].1
+  })
+
+  expect not fits(page.fields[field].format, Text.from_chars(first_choices))
+  [field]
+}
+
 // Among these fields, the position has to be one with the least measure.
 fn expect_least(position: Position, page: Page, fields: [Int], measure: fn(Int, Int) -> Int?) {
   var measures = Map<Position, Int>()
@@ -278,8 +303,8 @@ fn expect_right_position(report: Report, page: Page) {
       if ours == theirs { none } else { scores[ours] - scores[theirs] }
     })
   } else {
-    // It's the closest call in its group. Without a best record, that's of the first choices.
-    expect_least(position, page, connected_to(page, own), (field, index) => {
+    // It's the closest call. Without a best record, that's of the first choices.
+    expect_least(position, page, least_settled(report, page, own), (field, index) => {
       var scores = scores_at(page, field, index)
       char = if best is some(chosen) {
         chosen[field][index]
@@ -539,7 +564,7 @@ fn places_to_look(plain: Report, usual: Position, page: Page) -> List<Position> 
   }
 
   own = page.fields.find_where(field => field.name == usual.field) else panic("no such field")
-  calls_in(page, connected_to(page, own), choice?.best)
+  calls_in(page, least_settled(plain, page, own), choice?.best)
 }
 
 // What a report has to become when these positions are marked.

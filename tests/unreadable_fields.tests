@@ -144,3 +144,43 @@ test "one look at that total shows that it can't be read" {
   scan.confirm(in_total(0), '3')
   expect blames_only(choose(form, scan, margin: 2000), "total")
 }
+
+// A field fits as it is, or after one try, or in none of its 1,024 readings.
+table Condition | scanned: Str | other: Str {
+  sound         | "1234567.00" | "7654321.88"
+  mendable      | "1234567000" | "1234567.00"
+  unreadable    | "1234567000" | "7655321888"
+}
+
+test "when the work runs out on fields by themselves, a person is kept to one of them" (seed: u64) {
+  var rng = random.new(seed), scan = Scan()
+  var conditions =
+    List.filled_by(rng.below(8), _ => Condition.all[rng.below(3)]) + [Condition.unreadable]
+  rng.shuffle(edit conditions)
+  names = List.filled_by(conditions.size, row => "row {row}")
+  for row, condition in conditions {
+    scan.set_text(names[row], condition.scanned)
+    for index, char in condition.other.char_list() {
+      scan.offer(names[row], index, char, score: -1 - rng.below(50))
+    }
+  }
+
+  // The fields take turns, so there's enough work for each mendable one to be mended.
+  work_limit = conditions.size + rng.below(50)
+  checks = List.filled_by(rng.below(4), _ => {
+    Check.custom("any", List.filled_by(3, _ => names[rng.below(names.size)]), anything_goes)
+  })
+
+  form = Form(names.map(name => Field(name, :decimal(2))), checks)
+  usual = choose(form, scan, margin: 0, work_limit).inspect else panic("no position")
+  expect names.find(usual.field).map(row => conditions[row]) == Condition.unreadable
+
+  closest_first = List
+    .filled_by(10, index => Position { field: usual.field, index })
+    .sorted_by(position => -scan.fields[usual.field][position.index][1].score)
+  for position in closest_first + [usual] {
+    expect choose(form, scan, margin: 0, work_limit)
+      == Report { verdict: :out_of_work(none), inspect: position, work: work_limit }
+    scan.mark_illegible(position)
+  }
+}
