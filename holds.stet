@@ -93,7 +93,7 @@ pub fn where_to_look(
       }
     }
 
-    return closest_call_in(search.group, Marks())
+    return closest_call_in(search.group)
       else panic("the top character and the chosen one both suit")
   }
 

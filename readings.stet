@@ -18,11 +18,11 @@ import ./rules/formats
 import ./rules/forms
 import ./scans
 import ./search/groups { Group }
-import ./search/inspection { closest_call_in, position_to_inspect }
+import ./search/inspection { position_to_inspect }
 import ./search/screening { Screening, screen }
 import ./search/search { Search, reject_everything, runner_up_differs }
 import ./search/slots
-import ./search/splitting { split }
+import ./search/splitting { is_field_alone, split }
 import ./search/standing { are_the_best, are_valid, groups_of, leads_by, shortfall }
 import ./search/translation { Picks, all_spell, picks_of }
 
@@ -217,6 +217,19 @@ pub fn choose(
     result.inspect is some(position) and tells_apart(position, choice.best, rival)
   }
 
+  // When the work runs out on a field by itself, the position is in that field.
+  claim if succeeds
+      and page_of(form, scan) returns page
+      and split(form, page) returns parts
+      and screen(form, page, parts, work_limit) returns screening
+      and screening.finding is :undecided(search) {
+    search.found.is_empty()
+      and result.inspect is some(position)
+      and any index, field in form.fields {
+        position.field == field.name and is_field_alone(search.group, form, index)
+      }
+  }
+
   // With no valid reading, a position is named only if nothing that was offered there suits it, and
   // some character that a person might see there would.
   claim if succeeds
@@ -264,9 +277,9 @@ pub fn choose(
       return Report { verdict: :no_valid_reading(obstacle), inspect: none, work }
     }
     // Any other obstacle could blame sound fields, while one may be unreadable.
-    :undecided(index) => return Report {
+    :undecided(search) => return Report {
       verdict: :out_of_work(none),
-      inspect: closest_call_in(parts[index], marks),
+      inspect: position_to_inspect(search, marks),
       work,
     }
   }

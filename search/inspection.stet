@@ -53,18 +53,18 @@ pub fn position_to_inspect(search: Search, marks: Marks) -> Position? {
 
 // Where the two best characters that suit the format are nearest in score. A tie goes to the first
 // slot, and the slots are in the form's order.
-pub fn closest_call_in(group: Group, marks: Marks) -> Position? {
+pub fn closest_call_in(group: Group) -> Position? {
   claim if result is some(position) {
     any slot in group.slots { slot.position == position and slot.options.size > 1 }
   }
 
   claim if any slot in group.slots { slot.options.size > 1 } {
     any index, slot in group.slots {
-      result == slot.position and is_closest_call(group, group.first_choices(), marks, index)
+      result == slot.position and is_closest_call(group, group.first_choices(), Marks(), index)
     }
   }
 
-  group.slots[try closest_call(group, group.first_choices(), marks)].position
+  group.slots[try closest_call(group, group.first_choices(), Marks())].position
 }
 
 // The same, among the slots of several groups, whose fields may be interleaved in the form.

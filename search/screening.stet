@@ -7,8 +7,8 @@ import ../rules/code_lengths {
 }
 import ../rules/forms { Form, matchers_of }
 import ./groups { Group, Link, the_scope_spells_the_code }
-import ./search { reject_everything }
-import ./splitting { field_alone, is_part_of, is_split_of }
+import ./search { Search, reject_everything }
+import ./splitting { field_alone, is_field_alone, is_part_of, is_split_of }
 import ./standing
 
 pub data Screening { finding: Finding, work: Int }
@@ -18,13 +18,19 @@ pub type Finding =
   | clear
   // These checks, which are one field's format or one check digit, reject all of some group.
   | fault(List<Check>, ProofOnly<Group>)
-  // The work ran out on a field of the group at this index.
-  | undecided(Size)
+  // The work ran out on this search of one field by itself.
+  | undecided(Search)
 
 pub fn screen(form: Form, page: Page, groups: [Group], work_limit: Int) -> Screening {
   require page.size == form.fields.size, work_limit >= 0
   claim 0 <= result.work <= work_limit
   claim if result.finding is :undecided(_) { result.work == work_limit }
+  claim if result.finding is :undecided(search) {
+    search.is_sound()
+      and standing.standing_of(search) is :unsolved
+      and any field in 0..page.size { is_field_alone(search.group, form, field) }
+  }
+
   claim if is_split_of(groups, form, page) and result.finding is :fault(failed, group) {
     is_part_of(group, form, page) and reject_everything(failed, group)
   }
@@ -49,10 +55,7 @@ pub fn screen(form: Form, page: Page, groups: [Group], work_limit: Int) -> Scree
   finding: Finding = match standing.standing_of(search) {
     :solved(_) => :clear
     :impossible => :fault(search.failed_checks(), proof_only(search.group))
-    :unsolved => :undecided(
-      groups.find_where(group => group.spans.has(suspects[index]))
-        else panic("each field has a group")
-    )
+    :unsolved => :undecided(search)
   }
 
   Screening { finding, work }

@@ -44,7 +44,9 @@ pub fn split(form: Form, page: Page) -> List<Group> fails Unreadable {
 // A group of just this field, with no check but its format.
 pub fn field_alone(form: Form, page: Page, field: Size) -> Group fails Unreadable {
   require field < page.size == form.fields.size
-  claim if succeeds { is_part_of(result, form, page) }
+  claim if succeeds {
+    is_part_of(result, form, page) and is_field_alone(result, form, field)
+  }
 
   var group = Group {}
   add_field(edit group, form, page, field)
@@ -122,6 +124,14 @@ pub spec fn is_split_of(groups: [Group], form: Form, page: Page) -> Bool {
 pub spec fn is_part_of(group: Group, form: Form, page: Page) -> Bool {
   is_layout(group.slots, group.spans, form, page)
     and every link in group.links { is_link_of(link, form, group.spans) }
+}
+
+// Its positions are all in this field, and its only check is the field's format.
+pub spec fn is_field_alone(group: Group, form: Form, field: Int) -> Bool {
+  0 <= field < form.fields.size
+    and (every slot in group.slots { slot.position.field == form.fields[field].name })
+    and group.links is [only]
+    and identical(only.constraint, constraints_of(form)[field])
 }
 
 pub spec fn is_in_one_group(field: Size, groups: [Group]) -> Bool {
