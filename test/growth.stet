@@ -133,6 +133,42 @@ fn mark_page(size: Size) {
   for name in names { scan.set_text(name, "03") }
 }
 
+fn account(number: Int) -> Text { (7919 * number).zero_pad(10) }
+
+fn is_known(texts: [Text], known: Set<Text>) -> Bool { known.has(texts[0]) }
+
+fn account_form(count: Size) -> Form {
+  known = Set.of(List.filled_by(count, number => account(number)))
+  Form(
+    [Field("account", :digits)],
+    [Check.custom("known account", ["account"], is_known(_, known))],
+  )
+}
+
+// It gives up after a second, which is far too slow already.
+fn look_up_accounts(form: Form, are_listed: Bool) {
+  start = Clock.monotonic()
+  for page in 0..10_000 {
+    var scan = Scan()
+    scan.set_text("account", account(if are_listed { page % 10 } else { 1_000_000 + page }))
+    verdict = choose(form, scan, margin: 2000).verdict
+    is_right = if are_listed { verdict is :accepted(_) } else { verdict is :no_valid_reading(_) }
+    if not is_right { panic("a wrong answer for an account") }
+    if Clock.monotonic() - start > 1s { return }
+  }
+}
+
+fn a_long_account_list_costs_no_more() -> Bool {
+  (short, long) = (account_form(10), account_form(1_000_000))
+  [true, false].count(
+    are_listed => not is_as_quick(
+      "1,000,000 accounts, {if are_listed { "listed" } else { "unlisted" }}",
+      () => look_up_accounts(short, are_listed),
+      () => look_up_accounts(long, are_listed),
+    )
+  ) == 0
+}
+
 fn main() -> u8 {
   words = ["W", "X", "Y", "Z"].map(letter => letter.repeat(10))
   towns = List.filled_by(40_000, number => "TOWN {number.zero_pad(5)}")
@@ -154,6 +190,7 @@ fn main() -> u8 {
       :pattern("99999999{gap}"),
     ),
     costs_no_more("a long layout", "{gap}11111111", :characters("1234_"), :date("{gap}YYYYMMDD")),
+    a_long_account_list_costs_no_more(),
     is_as_quick(
       "many corrections",
       () => {
