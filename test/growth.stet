@@ -1,7 +1,9 @@
 // Times pairs of jobs that should take about as long as each other, to catch a cost that grows with
 // the wrong thing. Comparing two times makes the speed of the machine irrelevant.
 
-import readings { Alternative, Check, Field, Form, Format, Limits, Position, Scan, choose }
+import readings {
+  Alternative, Check, Field, Form, Format, Limits, Position, Scan, Weighting, choose,
+}
 
 fn time_of<E>(job: fn() fails E) -> Duration {
   start = Clock.monotonic()
@@ -169,6 +171,62 @@ fn a_long_account_list_costs_no_more() -> Bool {
   ) == 0
 }
 
+// The ways in which a check can store any amount.
+type Store = set | list | weights | range_end
+
+fn is_listed(texts: [Text], numbers: List<Int>) -> Bool { texts[0].to_int() == numbers[0] }
+
+// Of the texts below, each check passes 0000000000 alone.
+fn check_storing(store: Store, size: Size) -> Check {
+  match store {
+    :set => Check.custom("set", ["a"], is_known(_, Set.of(List.filled_by(size, at => account(at)))))
+    :list => Check.custom("list", ["a"], is_listed(_, List.filled(size, 0)))
+    :weights =>
+      Check.check_digit(:weighted(Weighting { weights: List.filled(size, 1), modulus: 10 }), ["a"])
+    :range_end => Check.range("a", high: "0".repeat(size))
+  }
+}
+
+// Each way in which a page can end. The last character of `a` may be a 0, and `day` may be the
+// 21st.
+table Ending      | a: Str       | day: Str | margin: Size | work: Size | verdict: Str {
+  accepted        | "0000000001" | "270231" | 0            | 9          | "accepted"
+  too_close       | "0000000000" | "270211" | 100          | 9          | "too_close"
+  held            | "000000000O" | "270211" | 0            | 9          | "held"
+  out_of_work     | "0000000001" | "270211" | 0            | 0          | "out_of_work"
+  out_on_a_field  | "0000000000" | "270231" | 0            | 0          | "out_of_work"
+  failed_check    | "1000000000" | "270211" | 0            | 9          | "no_valid_reading"
+  failed_format   | "0000000000" | "270239" | 0            | 9          | "no_valid_reading"
+  failed_position | "O000000000" | "270211" | 0            | 9          | "no_valid_reading"
+}
+
+fn read_to(ending: Ending, form: Form) {
+  var scan = Scan()
+  scan.set_text("a", ending.a)
+  scan.offer("a", 9, '0', score: if ending is :held { -200 } else { -100 })
+  scan.set_text("day", ending.day)
+  scan.offer("day", 4, '2', score: -100)
+  for _ in 0..200 {
+    report = choose(form, scan, ending.margin, ending.work, Limits { page: 100 })
+    if not "{report.verdict}".starts_with(ending.verdict) { panic("a page wasn't {ending.name}") }
+  }
+}
+
+fn storing_costs_nothing(store: Store) -> Bool {
+  fields: List<Field> = [Field("a", :digits), Field("day", :date("YYMMDD"))]
+  small = Form(fields, [check_storing(store, 1)])
+  large = Form(fields, [
+    check_storing(store, if store is :set | :range_end { 200_000 } else { 4_000_000 }),
+  ])
+  Ending.all.count(
+    ending => not is_as_quick(
+      "a stored {store.name}, {ending.name}",
+      () => read_to(ending, small),
+      () => read_to(ending, large),
+    )
+  ) == 0
+}
+
 fn main() -> u8 {
   words = ["W", "X", "Y", "Z"].map(letter => letter.repeat(10))
   towns = List.filled_by(40_000, number => "TOWN {number.zero_pad(5)}")
@@ -205,7 +263,9 @@ fn main() -> u8 {
       },
       () => mark_page(20_000),
     ),
-  ] + Dimension.all.map(grows_in_step)
+  ]
+    + Dimension.all.map(grows_in_step)
+    + Store.all.map(storing_costs_nothing)
 
   if results.all(is_quick => is_quick) { 0 } else { 1 }
 }
