@@ -7,7 +7,12 @@ import ./code_lengths { is_right_length, symbols_in }
 import ./formats { Format, Matcher }
 
 // The name describes the check to a person.
-pub type Check { pub readonly name: Text, pub readonly fields: List<Text>, internal rule: Rule }
+pub type Check {
+  pub readonly name: Text,
+  pub readonly fields: List<Text>,
+  // It's shared, since each page takes a copy of the checks, and a rule can store a large table.
+  internal rule: Frozen<Rule>,
+}
 
 internal type Rule =
   | format
@@ -20,23 +25,27 @@ internal type Rule =
 
 // Tests the code that these fields spell when they're joined in this order.
 pub fn Check.check_digit(scheme: Scheme, take fields: List<Text>) -> Check {
-  Check { name: "check digit of {fields.join(", ")}", fields, rule: :check_digit(scheme) }
+  Check {
+    name: "check digit of {fields.join(", ")}",
+    fields,
+    rule: Frozen.of(:check_digit(scheme)),
+  }
 }
 
 // The ends are included, and are written as the field is, such as "0.00" or "31/12/2030".
 pub fn Check.range(field: Str, low: Str? = none, high: Str? = none) -> Check {
-  Check { name: "range of {field}", fields: [field], rule: :range(low, high) }
+  Check { name: "range of {field}", fields: [field], rule: Frozen.of(:range(low, high)) }
 }
 
 // No number or date is greater than the next one.
 pub fn Check.in_order(take fields: List<Text>) -> Check {
-  Check { name: fields.join(" <= "), fields, rule: :in_order }
+  Check { name: fields.join(" <= "), fields, rule: Frozen.of(:in_order) }
 }
 
 // The parts, less any in `minus`, add up to exactly the total.
 pub fn Check.sum(take parts: List<Text>, total: Str, take minus: List<Text> = []) -> Check {
   name = parts.join(" + ") + minus.map(field => " - {field}").join("") + " = {total}"
-  rule = Rule.balance(parts.size)
+  rule = Frozen.of(Rule.balance(parts.size))
   var fields = parts + minus
   fields.push(total)
   Check { name, fields, rule }
@@ -45,15 +54,15 @@ pub fn Check.sum(take parts: List<Text>, total: Str, take minus: List<Text> = []
 // Any other rule. It's given the texts of these fields, in this order, and only if they fit their
 // formats.
 pub fn Check.custom(name: Str, take fields: List<Text>, take passes: fn([Text]) -> Bool) -> Check {
-  Check { name, fields, rule: :custom(passes) }
+  Check { name, fields, rule: Frozen.of(:custom(passes)) }
 }
 
 pub fn format_check(field: Str) -> Check {
-  Check { name: "format of {field}", fields: [field], rule: :format }
+  Check { name: "format of {field}", fields: [field], rule: Frozen.of(:format) }
 }
 
 // This isn't a method, so that the package's users don't see it.
-pub fn scheme_of(check: Check) -> Scheme? {
+pub fn scheme_of(check: Check) -> read Scheme? {
   if check.rule is :check_digit(scheme) { scheme } else { none }
 }
 
@@ -77,16 +86,32 @@ proof fn joining_keeps_the_chars(texts: [Text]) {
   if texts.size > 0 { joining_keeps_the_chars(texts[..texts.size - 1]) }
 }
 
+// The values of a range's ends. They're worked out once, when the form is made.
+internal data Ends { low: Frozen<Integer>? = none, high: Frozen<Integer>? = none }
+
+internal fn Check.ends(self, matchers: [Frozen<Matcher>]) -> Ends {
+  :range(low, high) = @rule else return Ends {}
+  Ends { low: end_value(matchers[0].format, low), high: end_value(matchers[0].format, high) }
+}
+
+fn end_value(format: Format, end: Str?) -> Frozen<Integer>? {
+  Frozen.of(format.value(try end) else panic("a form refuses an end that has no value"))
+}
+
+fn Ends.include(self, value: Integer) -> Bool {
+  not (@low is some(low) and value.compare(low.value) < 0)
+    and not (@high is some(high) and value.compare(high.value) > 0)
+}
+
 // There's a matcher and a text for each of the check's fields.
-internal fn Check.passes(self, matchers: [Frozen<Matcher>], texts: [Text]) -> Bool {
+internal fn Check.passes(self, matchers: [Frozen<Matcher>], ends: Ends, texts: [Text]) -> Bool {
   claim if @is_format() { result == matchers[0].accepts(texts[0]) }
   claim if result { @allows_length_of(texts) } by { joining_keeps_the_chars(texts) }
 
   match @rule {
     :format => matchers[0].fits(texts[0])
     :check_digit(scheme) => scheme.passes(texts.join(""))
-    :range(low, high) => is_at_most(matchers[0].format, low else texts[0], texts[0])
-      and is_at_most(matchers[0].format, texts[0], high else texts[0])
+    :range(_, _) => matchers[0].format.value(texts[0]) is some(value) and ends.include(value)
     :in_order => values_of(matchers, texts) is some(values) and is_ascending(values)
     :balance(count) => values_of(matchers, texts) is some(values)
       and total_of(values[..count]) == total_of(values[count..])

@@ -1,6 +1,6 @@
 // A kind of page: its fields, and the checks that connect them.
 
-import ./checks { Check, Mistake, format_check }
+import ./checks { Check, Ends, Mistake, format_check }
 import ./formats { Format, Matcher }
 
 pub data Field { name: Text, format: Format }
@@ -30,6 +30,7 @@ pub type Constraint {
   pub readonly check: Check,
   pub readonly fields: List<Size>,
   matchers: List<Frozen<Matcher>>,
+  ends: Ends,
 }
 
 // Each case has the name of the field or the check that's at fault.
@@ -86,7 +87,7 @@ pub fn Form.new(take fields: List<Field>, take checks: List<Check> = []) -> Form
     used = check.fields.map(name => indexes.get(name) else fail FormError.unknown_field(name))
     own = used.map(index => matchers[index])
     if check.mistake(own) is some(mistake) { fail :bad_check(check.name, mistake) }
-    constraints.push(Constraint { check, fields: used, matchers: own })
+    constraints.push(Constraint { check, fields: used, matchers: own, ends: check.ends(own) })
   }
 
   Form { fields, matchers, constraints }
@@ -97,7 +98,7 @@ pub fn constraints_of(form: Form) -> [Constraint] { form.constraints }
 pub fn matchers_of(form: Form) -> [Frozen<Matcher>] { form.matchers }
 
 // Takes the texts of the constraint's own fields.
-pub fn Constraint.passes(self, texts: [Text]) -> Bool { @check.passes(@matchers, texts) }
+pub fn Constraint.passes(self, texts: [Text]) -> Bool { @check.passes(@matchers, @ends, texts) }
 
 // Whether a record, with a text for each field in the form's order, fits every format and passes
 // every check.
