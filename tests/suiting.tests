@@ -27,3 +27,36 @@ test "points that were read as commas take no more work than if they were read a
     and choice.lead == other.lead
   expect commas.work == colons.work and commas.inspect == colons.inspect
 }
+
+fn read_alone(format: Format, text: Str) -> Report {
+  var scan = Scan()
+  scan.set_text("a", text)
+  choose(Form([Field("a", format)]), scan, margin: 2000)
+}
+
+fn expect_unreadable(format: Format, text: Str, named: Size?) {
+  report = read_alone(format, text)
+  expect report.verdict == :no_valid_reading(Obstacle { fields: ["a"], checks: ["format of a"] })
+  expect report.inspect == named.map(index => Position { field: "a", index })
+}
+
+test "no position is named in an amount that's too short" {
+  expect_unreadable(:decimal(2), "1O", named: none)
+}
+
+test "a character that no amount or date has at its position is named" {
+  expect_unreadable(:decimal(2), "1O.60", named: 1)
+  expect_unreadable(:decimal(2), "15,60", named: 2)
+  expect_unreadable(:decimal_comma(2), "15.60", named: 2)
+  expect_unreadable(:date("DD/MM/YYYY"), "81/01/2027", named: 0)
+}
+
+test "no position is named in a date whose characters are only wrong together" {
+  expect_unreadable(:date("DD/MM/YYYY"), "31/04/2027", named: none)
+}
+
+test "an amount may still be padded, signed, grouped or begin with its point" {
+  text = each(".50", "-.50", "1,234.50", "1.50   ", "  -1,234.50 ")
+  expect read_alone(:decimal(2), text).verdict is :accepted(choice)
+    and choice.best.fields.get("a") == text
+}
