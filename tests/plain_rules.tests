@@ -45,7 +45,12 @@ fn value_of_end(field: Field, end: Str) -> Int {
 }
 
 pub fn fits(format: Format, text: Str) -> Bool {
-  all_suit(format, text) and match format {
+  chars = text.char_list()
+  for index, char in chars {
+    if not is_right_kind(format, char, index, chars.size) { return false }
+  }
+
+  match format {
     :pattern(pattern) => pieces_of(pattern)?.size == text.char_count()
     :one_of(words) => words.has(text)
     :decimal(_) | :decimal_comma(_) | :date(_) => value(format, text) is not none
@@ -65,8 +70,41 @@ pub fn all_suit(format: Format, text: Str) -> Bool {
 const digits = "0123456789"
 const capitals = "ABCDEFGHIJKLMNOPQRSTUVWXYZ"
 
-// Whether a character is worth considering at this index of a field that's so wide.
+// Whether some text of this width that fits the format has the character at this index.
 pub fn suits(format: Format, char: Char, index: Int, width: Int) -> Bool {
+  if not is_right_kind(format, char, index, width) { return false }
+  shape = if digits.chars.has(char) { Char('0') } else { char }
+  match format {
+    :decimal(places) => zeros(width, places, ".", ",").any(text => Char(text[index]) == shape)
+    :decimal_comma(places) => zeros(width, places, ",", ".").any(text => Char(text[index]) == shape)
+    :date(layout) => {
+      symbols = layout.char_list()
+      if symbols[index] is not 'D' | 'M' { return true }
+      place = symbols[..index].count(symbol => symbol == symbols[index])
+      List.filled_by(if symbols[index] == 'D' { 31 } else { 12 }, at => (at + 1).zero_pad(2))
+        .any(number => Char(number[place]) == char)
+    }
+    else => true
+  }
+}
+
+// Each way of writing an amount of this width whose digits are all 0.
+fn zeros(width: Int, places: Int, point: Str, separator: Str) -> List<Text> {
+  var texts = List<Text>()
+  for count in max(places, 1)..=width {
+    for written in ways_to_write("0".repeat(count), places, point, separator) {
+      for signed in [written, "-{written}"] {
+        for before in 0..=width - signed.size {
+          texts.push((" ".repeat(before) + signed).pad_end(width))
+        }
+      }
+    }
+  }
+
+  texts
+}
+
+fn is_right_kind(format: Format, char: Char, index: Int, width: Int) -> Bool {
   symbol = match format {
     :pattern(pattern) => {
       pieces = pieces_of(pattern) else return false
@@ -127,6 +165,17 @@ pub fn value(format: Format, text: Str) -> Int? {
 fn number(text: Str, places: Int, point: Str, separator: Str) -> Int? {
   figures = Text.from_chars(text.chars.filter(char => digits.chars.has(char)))
   if figures.size < max(places, 1) { return none }
+  thousandths = (try figures.to_int()) * 10.pow(3 - places)
+  for written in ways_to_write(figures, places, point, separator) {
+    if text.trim() == written { return thousandths }
+    if text.trim() == "-{written}" { return -thousandths }
+  }
+
+  none
+}
+
+// Without separators, and with them.
+fn ways_to_write(figures: Str, places: Int, point: Str, separator: Str) -> List<Text> {
   whole = figures[..figures.size - places]
   fraction = if places == 0 { Text("") } else { point + figures[whole.size..] }
   var grouped = ""
@@ -135,13 +184,7 @@ fn number(text: Str, places: Int, point: Str, separator: Str) -> Int? {
     grouped.add(whole[index..index + 1])
   }
 
-  thousandths = (try figures.to_int()) * 10.pow(3 - places)
-  for written in [whole + fraction, grouped + fraction] {
-    if text.trim() == written { return thousandths }
-    if text.trim() == "-{written}" { return -thousandths }
-  }
-
-  none
+  [whole + fraction, grouped + fraction]
 }
 
 fn date(text: Str, layout: Str) -> Int? {

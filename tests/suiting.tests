@@ -1,6 +1,8 @@
 // Pages with characters that no text of their field's length and format has at that position.
 
 import readings { Check, Field, Form, Format, Obstacle, Position, Report, Scan, choose }
+import ../rules/formats { Matcher }
+import ./plain_rules
 
 // Each of its twenty rows has this character in place of its point.
 fn read_invoice(misread_point: Char) -> Report {
@@ -59,4 +61,78 @@ test "an amount may still be padded, signed, grouped or begin with its point" {
   text = each(".50", "-.50", "1,234.50", "1.50   ", "  -1,234.50 ")
   expect read_alone(:decimal(2), text).verdict is :accepted(choice)
     and choice.best.fields.get("a") == text
+}
+
+// Expects just these characters to suit each position of a field.
+fn expect_suiting(format: Format, columns: [Set<Char>], candidates: Str) {
+  (matcher, width) = (Matcher(format), columns.size)
+  for index, column in columns {
+    suiting = Set.of(candidates.chars.filter(char => matcher.allows(char, index, width)))
+    expect (width, index, suiting) == (width, index, column)
+    expect matcher.allows_something(index, width) == not column.is_empty()
+  }
+}
+
+// Tries each of the texts, which all have this width.
+fn expect_suiting_what_fits(format: Format, width: Size, texts: [Text], candidates: Str) {
+  form = Form([Field("a", format)])
+  var columns = List.filled(width, Set<Char>())
+  for text in texts {
+    does_fit = plain_rules.fits(format, text)
+    expect (text, form.passes([text])) == (text, does_fit)
+    if not does_fit { continue }
+    for index, char in text.char_list() { columns[index].add(char) }
+  }
+
+  expect_suiting(format, columns, candidates)
+}
+
+test "a character suits a position just if some text that fits has it there" {
+  (format, alphabet, widest) = each(
+    (Format.decimal(0), "7.,- ", 6),
+    (Format.decimal(1), "7.,- ", 7),
+    (Format.decimal_comma(2), "7.,- ", 6),
+    (Format.anything, "7é", 2),
+    (Format.digits, "7A", 2),
+    (Format.letters, "7Az", 2),
+    (Format.characters("é7"), "7éA", 2),
+    (Format.characters(""), "7", 2),
+    (Format.pattern(`A9X?\9`), "A97-", 6),
+    (Format.one_of(["AB", "BC", "é", ""]), "ABCé", 3),
+  )
+
+  var texts: List<Text> = [""]
+  for width in 1..=widest {
+    texts = texts.flat_map(text => alphabet.chars.map(char => "{text}{char}"))
+    expect_suiting_what_fits(format, width, texts, alphabet)
+  }
+}
+
+test "a character suits a position in a date just if some real day has it there" {
+  layout = each("DD/MM/YYYY", "YYMMDD", "YYYY年MM月DD日", "MM3DD-YY")
+  var texts = List<Text>()
+  for number in 0..10_000 {
+    // The years are 0000, 1111 and so on, some of which are leap years.
+    (day, month, year) = (number % 100, number / 100, "{number % 10}")
+    texts.push(
+      layout.replace("DD", day.zero_pad(2)).replace("MM", month.zero_pad(2)).replace("Y", year)
+    )
+  }
+
+  expect_suiting_what_fits(:date(layout), layout.char_count(), texts, "0123456789/-年月日 O")
+}
+
+test "longer amounts are suited by just what suits their plain versions" {
+  places = each(0, 1, 2, 3, 4, 255)
+  format = each(Format.decimal(u8(places)), Format.decimal_comma(u8(places)))
+  candidates = "09.,- +/:O\t٣"
+  for width in max(places - 1, 0)..places + if places > 4 { 8 } else { 16 } {
+    expect_suiting(
+      format,
+      List.filled_by(width, index => {
+        Set.of(candidates.chars.filter(char => plain_rules.suits(format, char, index, width)))
+      }),
+      candidates,
+    )
+  }
 }
