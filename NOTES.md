@@ -23,6 +23,7 @@
 17. I'm pointed to a marked position only when every other useful one is marked too, and never when there's no valid reading.
 18. A held page never sends me away from its costliest correction over a limit, if that's unmarked and its field wouldn't fit with any top-scoring character put back.
 19. When the work runs out on a field by itself, the position that's named is in such a field.
+20. A character suits a position if, and only if, some text of that length that fits the format has it there. So no valid record is lost.
 
 ## Other rules that a user would notice
 - Every check digit scheme but `:icao` skips spaces and hyphens. Letters have to be capitals, and a code of fewer than two characters never passes.

@@ -41,6 +41,8 @@ pub type Matcher {
 // What may stand at one position of a pattern or a date.
 type Symbol =
   | digit
+  // The first digit of a day or a month.
+  | digit_up_to(Char)
   | capital
   | digit_or_capital
   | anything
@@ -55,7 +57,7 @@ pub fn Matcher.new(format: Format) -> Matcher {
     :anything | :digits | :letters | :decimal(_) | :decimal_comma(_) => Matcher { format }
     :characters(alphabet) => Matcher { format, alphabet: Set.of(alphabet.char_list()) }
     :pattern(pattern) => Matcher { format, template: symbols_of(pattern) }
-    :date(layout) => Matcher { format, template: layout.chars.map(layout_symbol) }
+    :date(layout) => Matcher { format, template: layout_symbols(layout) }
     :one_of(words) => Matcher { format, words: Set.of(words), columns: columns_of(words) }
   }
 }
@@ -83,6 +85,16 @@ table pattern_symbol(char: Char) -> Symbol {
   'X'  => :digit_or_capital
   '?'  => :anything
   else => :literal(char)
+}
+
+fn layout_symbols(layout: Str) -> List<Symbol> {
+  var symbols = layout.chars.map(layout_symbol)
+  for (run, highest) in [("DD", '3'), ("MM", '1')] {
+    start = layout.find_bytes(run) else continue
+    symbols[layout[..start].char_count()] = :digit_up_to(Char(highest))
+  }
+
+  symbols
 }
 
 fn layout_symbol(char: Char) -> Symbol {
@@ -115,8 +127,8 @@ pub fn Matcher.fits(self, text: Str) -> Bool {
   }
 }
 
-// Whether a character could stand at this index of a field that has `width` characters. One that
-// couldn't is left out of the search, and costs no work.
+// Whether the character suits this index: some text that fits, and has `width` characters, has it
+// there. One that doesn't is left out of the search, and costs no work.
 pub fn Matcher.allows(self, char: Char, index: Int, width: Int) -> Bool {
   match @format {
     :anything => true
@@ -125,7 +137,32 @@ pub fn Matcher.allows(self, char: Char, index: Int, width: Int) -> Bool {
     :characters(_) => @alphabet.has(char)
     :pattern(_) | :date(_) => @symbol_at(index, width) is some(symbol) and symbol.matches(char)
     :one_of(_) => @columns.get((width, index)) is some(column) and column.has(char)
-    :decimal(_) | :decimal_comma(_) => char is '0'..='9' | '.' | ',' | '-' | ' '
+    :decimal(places) => suits_number(char, index, width, places, point: '.', separator: ',')
+    :decimal_comma(places) => suits_number(char, index, width, places, point: ',', separator: '.')
+  }
+}
+
+// Padding and more digits can fill any room that's left over, so a character only needs room for
+// what has to come before and after it.
+fn suits_number(
+  char: Char,
+  index: Int,
+  width: Int,
+  places: u8,
+  point: Char,
+  separator: Char,
+) -> Bool {
+  // The fraction includes its point, and can stand alone, as in ".50".
+  fraction = if places == 0 { 0 } else { Int(places) + 1 }
+  shortest = max(fraction, 1)
+  (before, after) = (index, width - 1 - index)
+  width >= shortest and match char {
+    '0'..='9' => before > 0 or after >= fraction
+    '-' => after >= shortest
+    ' ' => before >= shortest or after >= shortest
+    _ if char == point => 0 < places <= after
+    _ if char == separator => before > 0 and after >= 3 + fraction
+    else => false
   }
 }
 
@@ -144,7 +181,8 @@ pub fn Matcher.allows_something(self, index: Size, width: Size) -> Bool {
   claim if result { @admits_something(index, width) }
 
   example: Char? = match @format {
-    :anything | :digits | :decimal(_) | :decimal_comma(_) => '0'
+    :anything | :digits => '0'
+    :decimal(_) | :decimal_comma(_) => "0.,".chars.first_where(char => @allows(char, index, width))
     :letters => 'A'
     :characters(alphabet) => alphabet.chars.first()
     :pattern(_) | :date(_) => @symbol_at(index, width)?.example()
@@ -161,6 +199,7 @@ fn Matcher.symbol_at(self, index: Int, width: Int) -> Symbol? {
 fn Symbol.matches(self, char: Char) -> Bool {
   match self {
     :digit => char.is_digit()
+    :digit_up_to(highest) => '0' <= char <= highest
     :capital => char is 'A'..='Z'
     :digit_or_capital => char.is_digit() or char is 'A'..='Z'
     :anything => true
@@ -171,7 +210,7 @@ fn Symbol.matches(self, char: Char) -> Bool {
 
 fn Symbol.example(self) -> Char? {
   match self {
-    :digit | :digit_or_capital | :anything => '0'
+    :digit | :digit_up_to(_) | :digit_or_capital | :anything => '0'
     :capital => 'A'
     :literal(char) => char
     :unfinished => none

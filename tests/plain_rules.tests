@@ -81,7 +81,8 @@ pub fn suits(format: Format, char: Char, index: Int, width: Int) -> Bool {
       symbols = layout.char_list()
       if symbols[index] is not 'D' | 'M' { return true }
       place = symbols[..index].count(symbol => symbol == symbols[index])
-      List.filled_by(if symbols[index] == 'D' { 31 } else { 12 }, at => (at + 1).zero_pad(2))
+      List
+        .filled_by(if symbols[index] == 'D' { 31 } else { 12 }, at => (at + 1).zero_pad(2))
         .any(number => Char(number[place]) == char)
     }
     else => true

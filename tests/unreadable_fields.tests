@@ -81,7 +81,7 @@ test "the work of mending other fields only adds to that of finding an unreadabl
 }
 
 // The amount is out of range, which is plain from the start. The day takes a step to settle.
-fn read_payment(other_day: Char, work_limit: Int) -> Report {
+fn read_payment(other_month: Char, work_limit: Int) -> Report {
   form = Form(
     [Field("amount", :digits), Field("day", :date("YYMMDD"))],
     [Check.range("amount", high: "5")],
@@ -89,15 +89,15 @@ fn read_payment(other_day: Char, work_limit: Int) -> Report {
   var scan = Scan()
   scan.set_text("amount", "8")
   scan.set_text("day", "270231")
-  scan.offer("day", 4, other_day, score: -100)
+  scan.offer("day", 3, other_month, score: -100)
   choose(form, scan, margin: 0, work_limit)
 }
 
 test "no other check is blamed until each field is known to be readable" {
-  expect read_payment(each('2', '8'), work_limit: 0)
-    == Report { verdict: :out_of_work(none), inspect: Position { field: "day", index: 4 }, work: 0 }
-  expect blames_only(read_payment('8', work_limit: 1), "day")
-  expect read_payment('2', work_limit: 1) == Report {
+  expect read_payment(each('3', '4'), work_limit: 0)
+    == Report { verdict: :out_of_work(none), inspect: Position { field: "day", index: 3 }, work: 0 }
+  expect blames_only(read_payment('4', work_limit: 1), "day")
+  expect read_payment('3', work_limit: 1) == Report {
     verdict: :no_valid_reading(Obstacle { fields: ["amount"], checks: ["range of amount"] }),
     inspect: none,
     work: 1,
