@@ -52,16 +52,16 @@ fn long_field(width: Size) -> Report {
   choose(form, scan, margin: 0, work_limit: 2 * width)
 }
 
-// Each row has a comma that may be a point, and the total has lost its point.
-fn unreadable_total(rows: Size) -> Report {
+// Each row has a comma that may be a point, or a point that may be a comma.
+fn misread_rows(rows: Size, misread: Str, total: Str) -> Report {
   names = List.filled_by(rows, row => "row {row}")
   var scan = Scan()
   for name in names {
-    scan.set_text(name, "1,00")
-    scan.offer(name, 1, '.', score: -100)
+    scan.set_text(name, misread)
+    scan.offer(name, 1, if misread[1] == ',' { '.' } else { ',' }, score: -100)
   }
 
-  scan.set("total", doubtful("{rows}00", rows))
+  scan.set("total", doubtful(total, rows))
   fields = scan.fields.map((name, _) => Field(name, :decimal(2)))
   choose(Form(fields, [Check.sum(names, "total")]), scan, margin: 50)
 }
@@ -86,6 +86,18 @@ fn overruled_rows(rows: Size, checks_of: fn([Text]) -> List<Check>) -> Report {
   form = Form(names.map(name => Field(name, :digits)), checks_of(names))
   limits = Limits { page: 0, fields: Map.of(names, name => (name, 0)) }
   choose(form, scan, margin: 50, limits: limits)
+}
+
+// None of the top characters at index 1 can be put back.
+fn wide_held_field(width: Size, ties: Size) -> Report {
+  var scan = Scan()
+  scan.set_text("amount", "1.".pad_end(width, '0') + ".00")
+  for tie in 0..ties {
+    scan.offer("amount", 1, Char.of(u32(0x4e00 + tie)) else panic("there are more"), score: 0)
+  }
+
+  scan.offer("amount", 1, '0', score: -1)
+  choose(Form([Field("amount", :decimal(2))]), scan, margin: 50, limits: Limits { page: 0 })
 }
 
 fn holds_every_row(report: Report, rows: Size) -> Bool {
@@ -147,7 +159,25 @@ fn main() {
   })
 
   timed("an unreadable total of 50,000 misread rows", () => {
-    unreadable_total(50_000).verdict is :no_valid_reading(obstacle) and obstacle.fields == ["total"]
+    ["1,00", "1.000.00"].all(misread => {
+      misread_rows(50_000, misread, total: "5000000").verdict is :no_valid_reading(obstacle)
+        and obstacle.fields == ["total"]
+    })
+  })
+
+  timed("a total that uses up the work, under 50,000 misread rows", () => {
+    report = misread_rows(50_000, "1.000.00", total: "5".repeat(20))
+    report.verdict is :out_of_work(none) and report.inspect?.field == "total"
+  })
+
+  timed("a sum of 50,000 rows with commas for points", () => {
+    misread_rows(50_000, "1,00", total: "50000.00").verdict is :accepted(choice)
+      and choice.best.corrections.size == 50_000
+  })
+
+  timed("a held field of 100,000 positions, with 20,000 ties for the top", () => {
+    report = wide_held_field(100_000, ties: 20_000)
+    report.verdict is :held(_) and report.inspect?.index == 1
   })
 
   timed("an IBAN of 10,000 positions", () => {

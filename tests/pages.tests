@@ -62,8 +62,11 @@ fn is_even(texts: [Text]) -> Bool { (texts[0].to_int() else panic("it's a number
 test "the search never gives a custom check a field that doesn't fit" {
   form = Form([Field("a", :decimal(0))], [Check.custom("even", ["a"], is_even)])
   var scan = Scan()
-  scan.set("a", [[Alternative('4', 0)], [Alternative('-', 0), Alternative('2', -1)]])
-  expect choose(form, scan, margin: 0).verdict is :accepted(choice) and "{choice.best}" == "a=42"
+  (misread, right) = each(("4-", "42"), ("4-2", "422"))
+  scan.set_text("a", misread)
+  scan.offer("a", 1, '2', score: -1)
+  expect choose(form, scan, margin: 0).verdict is :accepted(choice)
+    and "{choice.best}" == "a={right}"
 }
 
 // In order of code point, and of one to four bytes each.

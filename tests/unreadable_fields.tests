@@ -9,13 +9,14 @@ fn blames_only(report: Report, field: Str) -> Bool {
   report.verdict == :no_valid_reading(Obstacle { fields: [field], checks: ["format of {field}"] })
 }
 
-// Each of its twenty rows has a comma that may be a point.
-fn read_invoice(total: Str) -> Report {
+// Each of its twenty rows has a comma for a point, or a point for a comma. Only the second suits
+// its position.
+fn read_invoice(misread: Str, total: Str) -> Report {
   rows = List.filled_by(20, row => "row {row}")
   var scan = Scan()
   for row in rows {
-    scan.set_text(row, "1,00")
-    scan.offer(row, 1, '.', score: -100)
+    scan.set_text(row, misread)
+    scan.offer(row, 1, if misread[1] == ',' { '.' } else { ',' }, score: -100)
   }
 
   scan.set_text("total", total)
@@ -24,11 +25,12 @@ fn read_invoice(total: Str) -> Report {
 }
 
 test "a total that lost its point is blamed, and its rows aren't" {
-  expect blames_only(read_invoice("2000"), "total")
+  expect blames_only(read_invoice(each("1,00", "1.000.00"), "2000"), "total")
 }
 
 test "the same rows are mended if their total can be read" {
-  expect read_invoice("20.00").verdict is :accepted(choice) and choice.best.score == -2000
+  (misread, total) = each(("1,00", "20.00"), ("1.000.00", "20,000.00"))
+  expect read_invoice(misread, total).verdict is :accepted(choice) and choice.best.score == -2000
 }
 
 test "a date that can't be read is found, though each of twenty others can be mended in two ways" {
@@ -48,6 +50,7 @@ test "a date that can't be read is found, though each of twenty others can be me
 // The first text doesn't fit, but some mixes of it and the second do. No mix of the last two fits.
 const spoiled: List<(Format, [Text; 4])> = [
   (:decimal(2), ["1,,00", "21.50", "12000", "-,,5 "]),
+  (:decimal(2), ["1.200.00", "2,311.50", "12000000", "-1,,15  "]),
   (:date("DD/MM/YYYY"), ["31/04/2027", "30/05/2028", "30/02/2028", "41/22/2027"]),
   (:one_of(["AAA", "BBB", "ABB", "BCC"]), ["BAA", "ABB", "BAA", "BAC"]),
 ]
