@@ -639,6 +639,20 @@ test "a report doesn't depend on the order in which things were offered" (style:
   }
 }
 
+test "a character that doesn't suit its position takes no work" (style: Style, seed: u64) {
+  var rng = random.new(seed)
+  page = random_page(edit rng, style)
+  var suiting = Scan()
+  for field, positions in page.offered {
+    suiting.set(page.fields[field].name, List.filled_by(positions.size, index => {
+      positions[index].filter(each => scores_at(page, field, index).has(each.char))
+    }))
+  }
+
+  expect choose(form_of(page), suiting, margin: 3).work
+    == choose(form_of(page), scan_of(page), margin: 3).work
+}
+
 test "the pages of each style reach every kind of verdict" {
   (style, pages, least) = each(
     (Style.dense, 300, 50),
