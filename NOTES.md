@@ -1,7 +1,7 @@
 # Notes
 
 ## Open questions about the spec
-- **What should be named when every useful position is marked as illegible?** The ticket on marks says only that a page with no valid reading then names none. Rule 13 has a held page always name a position, and README.md promises one wherever there's a runner-up or the work ran out. So those pages name the position that they would without marks, and a caller has to stop when `scan.is_illegible(position)`. Naming none would be a plainer signal, but rule 13 and that promise would have to be given up.
+None.
 
 ## Rules that must always hold
 1. A record that I'm given has only characters that my scanner offered at those positions.
@@ -38,3 +38,4 @@
 - A form that no page can pass, such as one with `:one_of([])`, or `:luhn` on a field of letters, is allowed. Each page then has no valid reading.
 - A limit for a field that the form lacks is refused even if the page has no valid reading. If the scan has the wrong fields too, that's the failure given.
 - With no valid reading, marking the named position leaves none named, even if nothing offered at some other position suits the format either.
+- An amount has no fixed length, so one that lost a character can still have a position named, such as the point of `15.6` in a `:decimal(2)`. Of several positions where nothing offered suits, the first is named.
