@@ -4,26 +4,20 @@
 None.
 
 ## Rules that must always hold
-1. A record that I'm given has only characters that my scanner offered at those positions.
-2. A record that I'm given fits every field's format and passes every check.
-3. No valid record is more plausible than the best one, and no other is more plausible than the runner-up.
-4. A record is never accepted while another valid one is within my margin of it, and its lead is never overstated.
-5. I'm told that there's no valid reading only when there is none. Running out of work is a different answer.
-6. The search never does more work than I allowed.
-7. When there's a runner-up and the page isn't held, looking at the position that I'm pointed to rules out it or the best record. I'm never pointed to a position where no character could suit the format.
-8. The checks that I'm told stand in the way really can't all pass.
-9. My own check is never given a text that doesn't fit its field's format.
-10. An IBAN or a GS1 code that I'm given has a length that such a code can have.
-11. A record is never accepted with a correction that's over one of my limits, and a page is held only if its best record has one.
-12. A record's list has all of its corrections and nothing else, each with its true cost.
-13. A held page always names a position where the scanner offered at least two different characters.
-14. My limits never change the best record, the runner-up, the lead or the work. A page that isn't held gets the report that it would get without them.
-15. Marking positions as illegible changes nothing in a report but the position that's named.
-16. If the position that would be named without marks isn't marked, it's still the one that's named.
-17. I'm pointed to a marked position only when every other useful one is marked too, and never when there's no valid reading.
-18. A held page never sends me away from its costliest correction over a limit, if that's unmarked and its field wouldn't fit with any top-scoring character put back.
-19. When the work runs out on a field by itself, the position that's named is in such a field.
-20. A character suits a position if, and only if, some text of that length that fits the format has it there. So no valid record is lost.
+1. A record that I'm given has only characters that my scanner offered at those positions. It fits every field's format and passes every check, so an IBAN or a GS1 code has a length that such a code can have.
+2. No valid record is more plausible than the best one, and no other is more plausible than the runner-up.
+3. A record is never accepted while another valid one is within my margin of it, and its lead is never overstated.
+4. I'm told that there's no valid reading only when there is none, and the checks that are blamed really can't all pass. Running out of work is a different answer.
+5. The search never does more work than I allowed.
+6. A character suits a position if, and only if, some text of that length that fits the format has it there. So no valid record is lost.
+7. My own check is never given a text that doesn't fit its field's format.
+8. A record's list has all of its corrections and nothing else, each with its true cost.
+9. My limits can only hold a page. A record is never accepted with a correction that's over one, and a page is held only if its best record has such a correction. They never change the best record, the runner-up, the lead or the work, or anything on a page that isn't held.
+10. The position that I'm pointed to is worth a look, and is never one where no character could suit the format.
+    - A held page always names a position where at least two different characters were offered. That's its costliest correction over a limit, if that's unmarked and its field wouldn't fit with any top-scoring character put back.
+    - On any other page with a runner-up, a look there rules out the runner-up or the best record.
+    - When the work runs out on a field by itself, the position is in such a field.
+11. Marking positions as illegible changes nothing in a report but the position that's named, and that only if it's marked. I'm pointed to a marked position only when every other useful one is marked too, and never when there's no valid reading.
 
 ## Other rules that a user would notice
 - Every check digit scheme but `:icao` skips spaces and hyphens. Letters have to be capitals, and a code of fewer than two characters never passes.
