@@ -141,6 +141,18 @@ test "a person is sent to where a check overruled the scanner, and settles the m
   expect choice.best.fields.get("total") == total
 }
 
+test "a character that's confirmed scores 0, whatever the scanner gave it" {
+  form = Form([Field("a", :digits)])
+  var scan = Scan()
+  scan.set("a", [[Alternative('1', 95)], [Alternative('3', 60), Alternative('8', 55)]])
+  :too_close(before) = choose(form, scan, margin: 20).verdict else panic("not too close")
+  expect "{before.best}" == "a=13" and before.best.score == 155 and before.lead == :exactly(5)
+
+  scan.confirm(Position { field: "a", index: 1 }, '3')
+  :accepted(after) = choose(form, scan, margin: 20).verdict else panic("not accepted")
+  expect "{after.best}" == "a=13" and after.best.score == 95 and after.lead == :unrivaled
+}
+
 test "a doubt that the checks have settled isn't worth a look" {
   var scan = doubtful_bill()
   scan.offer("tax", 3, '9', score: 500)
@@ -191,6 +203,35 @@ test "a field of the wrong length has to be retyped, so no position is named" {
   report = choose(Form([Field("a", format)]), scan, margin: 0)
   expect report.verdict == :no_valid_reading(Obstacle { fields: ["a"], checks: ["format of a"] })
   expect report.inspect is none
+}
+
+test "a form that no page can pass is allowed, and names no position" {
+  (form, text, blamed) = each(
+    (Form([Field("a", :one_of([]))]), "EUR", "format of a"),
+    (Form([Field("a", :letters)], [Check.check_digit(:luhn, ["a"])]), "AB", "check digit of a"),
+  )
+
+  var scan = Scan()
+  scan.set_text("a", text)
+  report = choose(form, scan, margin: 2000)
+  expect report.verdict == :no_valid_reading(Obstacle { fields: ["a"], checks: [blamed] })
+  expect report.inspect is none
+}
+
+test "a range's ends are compared by their values, however they're written" {
+  fields: List<Field> = [Field("a", :decimal(2))]
+  (high, mistake) = each(("999.99", Mistake.empty_range), ("999.9", Mistake.bad_bound))
+  expect Form(fields, [Check.range("a", "1,000.00", high)]) fails FormError.bad_check(
+    "range of a",
+    mistake,
+  )
+
+  form = Form(fields, [Check.range("a", "1,000.00", "1000.00")])
+  var scan = Scan()
+  scan.set_text("a", each("1,000.00", "1000.00"))
+  expect choose(form, scan, margin: 2000).verdict is :accepted(_)
+  scan.set_text("a", "1000.01")
+  expect choose(form, scan, margin: 2000).verdict is :no_valid_reading(_)
 }
 
 test "likelihoods become scores that add" {

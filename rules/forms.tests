@@ -55,6 +55,12 @@ test "a mistake in a form's fields is refused" {
   expect form_of([:digits], Check.range("z", low: "1")) fails :unknown_field("z")
 }
 
+test "of two fields with mistakes, the first is blamed" {
+  (pattern, date) = (Format.pattern(`99\`), Format.date("MM/YY"))
+  expect Form([Field("a", pattern), Field("b", date)]) fails :bad_pattern("a")
+  expect Form([Field("a", date), Field("b", pattern)]) fails :bad_date_layout("a")
+}
+
 test "a check that makes no sense for its fields is refused" {
   formats: List<Format> = [:digits, :letters, :date("YYYYMMDD"), :date("YYMMDD")]
   expect form_of(formats, Check.in_order([])) fails :bad_check(_, :no_fields)

@@ -30,6 +30,20 @@ test "a GS1 code that lost a digit isn't mended to suit its check digit" {
   expect blames_the_code(choose(form_for(:gs1), scan, margin: 2000))
 }
 
+test "a GS1 code of 13 digits that lost one is only caught by a pattern" {
+  var scan = scan_of("400638133393")
+  scan.offer("code", 11, '0', score: -900)
+  expect choose(form_for(:gs1), scan, margin: 2000).verdict is :accepted(choice)
+    and choice.best.fields.get("code") == "400638133390"
+    and choice.lead is :unrivaled
+
+  strict = Form([Field("code", :pattern("9".repeat(13)))], [Check.check_digit(:gs1, ["code"])])
+  report = choose(strict, scan, margin: 2000)
+  expect report.verdict
+    == :no_valid_reading(Obstacle { fields: ["code"], checks: ["format of code"] })
+  expect report.inspect is none
+}
+
 test "an IBAN of an unlisted country has no valid reading, though its check digits suit" {
   expect blames_the_code(choose(form_for(:iban), scan_of("ZZ22370400440532013000"), margin: 2000))
 }

@@ -196,6 +196,14 @@ test "a limit for a field that the form lacks is refused, even with no valid rea
   expect read_page(bill(), scan, limits) fails :limit_on_unknown_field("vat")
 }
 
+test "a field that the scan lacks is refused before a limit for one that the form lacks" {
+  var scan = Scan()
+  scan.set_text("net", "13.00")
+  scan.set_text("total", "16.60")
+  limits = Limits { fields: Map.of_pairs([("vat", 0)]) }
+  expect read_page(bill(), scan, limits) fails :missing_field("tax")
+}
+
 test "a point that was read as a comma is itself the place to look" {
   var scan = scanned_bill("13.00", "2.60", "15,60")
   scan.offer("net", 1, '8', score: -100)

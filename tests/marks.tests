@@ -1,7 +1,8 @@
 // Pages with characters that a person can't read either.
 
 import readings {
-  Alternative, Check, Correction, Field, Form, Limits, Position, Report, Scan, ScanError, choose,
+  Alternative, Check, Correction, Field, Form, Hold, Limits, Position, Report, Scan, ScanError,
+  choose,
 }
 
 fn at(field: Str, index: Size) -> Position { Position { field, index } }
@@ -143,6 +144,20 @@ test "when the work runs out, the closest calls are named in turn" {
   scan = bill_missing_a_five()
   expect choose(bill(), scan, margin: 2000, work_limit: 0).verdict == :out_of_work(none)
   expect_named_in_turn([at("total", 1), at("net", 1), at("tax", 0)], bill(), scan, work_limit: 0)
+}
+
+test "with a best record but no runner-up, calls are measured from it unless the page is held" {
+  (limits, positions) = each(
+    (Limits {}, [at("tax", 0), at("total", 1), at("net", 1)]),
+    (Limits { page: 2000 }, [at("total", 1), at("tax", 0), at("net", 1)]),
+  )
+
+  scan = bill_missing_a_five()
+  verdict = choose(bill(), scan, margin: 20_000, work_limit: 4, limits).verdict
+  :out_of_work(some(choice)) | :held(Hold { choice, .. }) = verdict else panic("no best record")
+  expect (verdict is :held(_)) == (limits.page is not none)
+  expect choice.best.fields.values() == ["13.00", "3.60", "16.60"] and choice.lead == :at_least(900)
+  expect_named_in_turn(positions, bill(), scan, margin: 20_000, work_limit: 4, limits)
 }
 
 test "when the work runs out on a field that doesn't fit, the next call is in the same fields" {

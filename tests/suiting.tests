@@ -53,6 +53,14 @@ test "a character that no amount or date has at its position is named" {
   expect_unreadable(:date("DD/MM/YYYY"), "81/01/2027", named: 0)
 }
 
+test "an amount that lost a digit names its point" {
+  expect_unreadable(:decimal(2), "15.6", named: 2)
+}
+
+test "of several positions where nothing suits, the first is named" {
+  expect_unreadable(:decimal(2), "1O.6O", named: 1)
+}
+
 test "no position is named in a date whose characters are only wrong together" {
   expect_unreadable(:date("DD/MM/YYYY"), "31/04/2027", named: none)
 }
