@@ -19,7 +19,8 @@ import ./rules/forms
 import ./scans
 import ./search/groups { Group }
 import ./search/inspection { position_to_inspect }
-import ./search/screening { Screening, screen }
+import ./search/outcomes { Outcome, search_page }
+import ./search/screening { screen }
 import ./search/search { Search, reject_everything, runner_up_differs }
 import ./search/slots
 import ./search/splitting { is_field_alone, split }
@@ -260,42 +261,53 @@ pub fn choose(
   page = page_of(form, scan)
   holds.check_names(limits, form)
   marks = scans.marks_of(scan)
-  parts = split(form, page) catch unreadable {
-    obstacle = obstacle_of([checks.format_check(unreadable.position.field)])
-    proof a_hopeless_position_leaves_no_record(form, page, unreadable.position, obstacle)
-    is_worth_a_look = unreadable.can_be_mended and not marks.has(unreadable.position)
-    inspect = if is_worth_a_look { some(unreadable.position) } else { none }
-    return Report { verdict: :no_valid_reading(obstacle), inspect, work: 0 }
+  (outcome, work) = search_page(form, page, work_limit)
+  report = Report {
+    verdict: verdict_on(outcome, form, page, margin),
+    inspect: position_for(outcome, marks),
+    work,
   }
 
-  Screening { finding, work } = screen(form, page, parts, work_limit)
-  match finding {
-    :clear => {}
+  :searched(searches) = outcome else return report
+  apply_limits(report, limits, form, page, searches, marks)
+}
+
+fn verdict_on(outcome: Outcome, form: Form, page: Page, margin: Margin) -> Verdict {
+  spec is_true_to_page = outcome.is_true_to(form, page)
+  claim if is_true_to_page and result is :no_valid_reading(obstacle) {
+    obstacle.rules_out_all(form, page)
+  }
+
+  match outcome {
+    :hopeless(unreadable) => {
+      obstacle = obstacle_of([checks.format_check(unreadable.position.field)])
+      proof if is_true_to_page {
+        a_hopeless_position_leaves_no_record(form, page, unreadable.position, obstacle)
+      }
+
+      :no_valid_reading(obstacle)
+    }
     :fault(failed, group) => {
       obstacle = obstacle_of(failed)
-      proof a_group_stops_the_page(form, page, group, failed, obstacle)
-      return Report { verdict: :no_valid_reading(obstacle), inspect: none, work }
+      proof if is_true_to_page { a_group_stops_the_page(form, page, group, failed, obstacle) }
+      :no_valid_reading(obstacle)
     }
     // Any other obstacle could blame sound fields, while one may be unreadable.
-    :undecided(search) => return Report {
-      verdict: :out_of_work(none),
-      inspect: position_to_inspect(search, marks),
-      work,
+    :undecided(_) => :out_of_work(none)
+    :searched(searches) => judge(form, page, searches, margin)
+  }
+}
+
+fn position_for(outcome: Outcome, marks: Marks) -> Position? {
+  match outcome {
+    :hopeless(unreadable) => {
+      is_worth_a_look = unreadable.can_be_mended and not marks.has(unreadable.position)
+      if is_worth_a_look { unreadable.position } else { none }
     }
+    :fault(_, _) => none
+    :undecided(search) => position_to_inspect(search, marks)
+    :searched(searches) => position_to_inspect(searches[try standing.weakest(searches)], marks)
   }
-
-  searches = standing.run(parts, :settle, work_limit - work)
-  report = Report {
-    verdict: judge(form, page, searches, margin),
-    inspect: if standing.weakest(searches) is some(index) {
-      position_to_inspect(searches[index], marks)
-    } else {
-      none
-    },
-    work: work + searches.sum(search => search.steps),
-  }
-
-  apply_limits(report, limits, form, page, searches, marks)
 }
 
 // Holds the page if its best record overrules the scanner too far.
