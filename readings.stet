@@ -8,8 +8,8 @@ pub module
 part readings_proofs
 
 import ./corrections
-import ./holds { are_those_over, could_keep_a_top_character, has_rivals }
-import ./marks { Marks }
+import ./holds { are_those_over }
+import ./inspection { could_keep_a_top_character, has_rivals, position_to_inspect }
 import ./pages { Page, Record, has_just_the_fields, is_on, is_valid, page_of, score_on }
 import ./records { are_searches_of, chosen_picks, has_choices, tells_apart }
 import ./rules/check_digits
@@ -18,7 +18,6 @@ import ./rules/formats
 import ./rules/forms
 import ./scans
 import ./search/groups { Group }
-import ./search/inspection { position_to_inspect }
 import ./search/outcomes { Outcome, search_page }
 import ./search/screening { screen }
 import ./search/search { Search, reject_everything, runner_up_differs }
@@ -260,19 +259,13 @@ pub fn choose(
 
   page = page_of(form, scan)
   holds.check_names(limits, form)
-  marks = scans.marks_of(scan)
   (outcome, work) = search_page(form, page, work_limit)
-  report = Report {
-    verdict: verdict_on(outcome, form, page, margin),
-    inspect: position_for(outcome, marks),
-    work,
-  }
-
-  :searched(searches) = outcome else return report
-  apply_limits(report, limits, form, page, searches, marks)
+  verdict = verdict_on(outcome, form, page, margin, limits)
+  inspect = position_to_inspect(verdict, outcome, limits, form, page, scans.marks_of(scan))
+  Report { verdict, inspect, work }
 }
 
-fn verdict_on(outcome: Outcome, form: Form, page: Page, margin: Margin) -> Verdict {
+fn verdict_on(outcome: Outcome, form: Form, page: Page, margin: Margin, limits: Limits) -> Verdict {
   spec is_true_to_page = outcome.is_true_to(form, page)
   claim if is_true_to_page and result is :no_valid_reading(obstacle) {
     obstacle.rules_out_all(form, page)
@@ -294,87 +287,43 @@ fn verdict_on(outcome: Outcome, form: Form, page: Page, margin: Margin) -> Verdi
     }
     // Any other obstacle could blame sound fields, while one may be unreadable.
     :undecided(_) => :out_of_work(none)
-    :searched(searches) => judge(form, page, searches, margin)
-  }
-}
-
-fn position_for(outcome: Outcome, marks: Marks) -> Position? {
-  match outcome {
-    :hopeless(unreadable) => {
-      is_worth_a_look = unreadable.can_be_mended and not marks.has(unreadable.position)
-      if is_worth_a_look { unreadable.position } else { none }
-    }
-    :fault(_, _) => none
-    :undecided(search) => position_to_inspect(search, marks)
-    :searched(searches) => position_to_inspect(searches[try standing.weakest(searches)], marks)
+    :searched(searches) =>
+      apply_limits(judge(form, page, searches, margin), limits, form, page, searches)
   }
 }
 
 // Holds the page if its best record overrules the scanner too far.
 fn apply_limits(
-  take report: Report,
+  take verdict: Verdict,
   limits: Limits,
   form: Form,
   page: Page,
   searches: [Search],
-  marks: Marks,
-) -> Report {
-  spec plain = old report
-  spec are_true = are_searches_of(searches, form, page) and plain.verdict is not :held(_)
-  claim result.work == plain.work and identical(result.verdict.choice(), plain.verdict.choice())
-  claim result.verdict is :held(_) or identical(result, plain)
-  claim if are_true
-      and result.verdict is :held(hold)
-      and result.inspect is some(position)
-      and marks.has(position) {
-    every each in hold.over_limit { marks.has(each.position) }
-  }
-
-  claim if are_true
-      and result.verdict is :held(hold)
-      and hold.over_limit.first() is some(costliest)
-      and not marks.has(costliest.position) {
-    result.inspect == costliest.position
-      or could_keep_a_top_character(form, page, hold.choice.best, costliest.position)
-  }
-
-  claim if are_true
-      and plain.verdict.choice() is some(choice)
+) -> Verdict {
+  spec plain = old verdict
+  claim identical(result.choice(), plain.choice())
+  claim result is :held(_) or identical(result, plain)
+  claim if plain is not :held(_)
+      and plain.choice() is some(choice)
       and choice.best.is_true_to(form, page) {
-    (result.verdict is :held(_)) == limits.are_broken_by(form, page, choice.best.fields.values())
-      and if result.verdict is :held(hold) {
+    (result is :held(_)) == limits.are_broken_by(form, page, choice.best.fields.values())
+      and if result is :held(hold) {
         are_those_over(hold.over_limit, choice.best.corrections, limits)
-          and result.inspect is some(position)
-          and has_rivals(form, page, position)
+          and every each in hold.over_limit { has_rivals(form, page, each.position) }
       }
   }
 
-  :accepted(choice) | :too_close(choice) | :out_of_work(some(choice)) =
-    report.verdict else return report
+  :accepted(choice) | :too_close(choice) | :out_of_work(some(choice)) = verdict else return verdict
   over_limit = holds.over_limit(choice.best.corrections, limits)
   proof if choice.best.is_true_to(form, page) {
-    holds.the_list_shows_what_is_over(
-      over_limit,
-      choice.best.corrections,
-      limits,
-      form,
-      page,
-      choice.best.fields.values(),
-    )
+    (listed, record) = (choice.best.corrections, choice.best.fields.values())
+    holds.the_list_shows_what_is_over(over_limit, listed, limits, form, page, record)
+    inspection.each_correction_has_rivals(listed, form, page, record)
   }
 
-  costliest = over_limit.first() else return report
+  if over_limit.is_empty() { return verdict }
   fields = holds.fields_to_compare(form, searches, over_limit)
-  usual = holds.where_to_look(costliest, choice.best, limits, form, page, searches)
-  proof if are_true { holds.each_doubt_has_rivals(searches, form, page) }
-  inspect = if marks.has(usual) {
-    // A held page always names a position, even if all the useful ones are marked.
-    holds.where_else_to_look(over_limit, fields, searches, marks) else usual
-  } else {
-    usual
-  }
-
-  Report { verdict: :held(Hold { choice, over_limit, fields }), inspect, work: report.work }
+  :held(Hold { choice, over_limit, fields })
 }
 
 fn judge(form: Form, page: Page, searches: [Search], margin: Margin) -> Verdict {
