@@ -153,3 +153,21 @@ proof fn two_options_are_rivals(slot: Slot, form: Form, page: Page) {
   require slot.is_true_to(form, page)
   claim if slot.options.size > 1 { has_rivals(form, page, slot.position) }
 }
+
+// If the position that would be named without marks isn't marked, it's still the one that's named.
+pub proof fn marks_elsewhere_change_nothing(
+  verdict: Verdict,
+  outcome: Outcome,
+  limits: Limits,
+  form: Form,
+  page: Page,
+  no_marks: Marks,
+  marks: Marks,
+) {
+  require every position: Position { not no_marks.has(position) }
+  claim if position_to_inspect(verdict, outcome, limits, form, page, no_marks) returns plain
+      and position_to_inspect(verdict, outcome, limits, form, page, marks) returns named
+      and not (plain is some(usual) and marks.has(usual)) {
+    named == plain
+  }
+}

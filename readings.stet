@@ -11,20 +11,17 @@ import ./corrections
 import ./holds { are_those_over }
 import ./inspection { could_keep_a_top_character, has_rivals, position_to_inspect }
 import ./pages { Page, Record, has_just_the_fields, is_on, is_valid, page_of, score_on }
-import ./records { are_searches_of, chosen_picks, has_choices, tells_apart }
+import ./records { tells_apart }
 import ./rules/check_digits
 import ./rules/checks
 import ./rules/formats
 import ./rules/forms
 import ./scans
-import ./search/groups { Group }
-import ./search/outcomes { Outcome, search_page }
+import ./search/outcomes { search_page }
 import ./search/screening { screen }
-import ./search/search { Search, reject_everything, runner_up_differs }
 import ./search/slots
 import ./search/splitting { is_field_alone, split }
-import ./search/standing { are_the_best, are_valid, groups_of, leads_by, shortfall }
-import ./search/translation { Picks, all_spell, picks_of }
+import ./search/standing
 
 pub type Form = forms.Form
 pub type Field = forms.Field

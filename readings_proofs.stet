@@ -2,6 +2,12 @@
 
 part of readings
 
+import ./records { chosen_picks, has_choices }
+import ./search/groups { Group }
+import ./search/search { reject_everything, runner_up_differs }
+import ./search/standing { are_the_best, are_valid, groups_of, leads_by }
+import ./search/translation { all_spell, picks_of }
+
 proof fn a_hopeless_position_leaves_no_record(
   form: Form,
   page: Page,
@@ -301,5 +307,14 @@ pub proof fn an_unmarked_position_stays(
       and choose(form, scan, margin, work_limit, limits) returns report
       and not (plain.inspect is some(usual) and scan.is_illegible(usual)) {
     report.inspect == plain.inspect
+  }
+
+  if page_of(form, scan) returns page
+      and search_page(form, page, work_limit) returns searched
+      and verdict_on(searched.0, form, page, margin, limits) returns verdict {
+    (no_marks, marks) = (scans.marks_of(unmarked), scans.marks_of(scan))
+    inspection.marks_elsewhere_change_nothing(
+      verdict, searched.0, limits, form, page, no_marks, marks,
+    )
   }
 }

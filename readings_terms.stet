@@ -44,6 +44,20 @@ spec fn Choice.is_true_to(self, form: Form, page: Page) -> Bool {
 }
 
 spec fn Obstacle.rules_out_all(self, form: Form, page: Page) -> Bool {
+  claim if result {
+    every record: Record { not is_valid(form, page, record) }
+  } by {
+    prove every record: Record {
+      if is_valid(form, page, record) { @lets_through(form, record) }
+    } by {
+      prove every index in 0..form.fields.size {
+        forms.matchers_of(form)[index].accepts(record[index])
+      } by {
+        forms.accepted_fields_fit(form, record, index)
+      }
+    }
+  }
+
   every record: Record { not (is_on(page, record) and @lets_through(form, record)) }
 }
 

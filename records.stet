@@ -39,9 +39,9 @@ pub spec fn Reading.char_at(self, position: Position) -> Char? {
 
 // Takes the best combination of each group, or the second best of the one at `second_in`.
 pub fn assemble(form: Form, page: Page, searches: [Search], second_in: Size? = none) -> Reading {
-  spec are_true = are_searches_of(searches, form, page) and has_choices(searches, second_in)
+  spec have_a_record = can_be_assembled(searches, form, page, second_in)
   claim result.score == total_score(searches, second_in)
-  claim if are_true {
+  claim if have_a_record {
     result.is_true_to(form, page)
       and all_spell(groups_of(searches), chosen_picks(searches, second_in), result.fields.values())
   }
@@ -56,7 +56,7 @@ pub fn assemble(form: Form, page: Page, searches: [Search], second_in: Size? = n
   var score = 0
   for index, search in searches { score += search.found[choice_in(index, second_in)].score }
   prove score == total_score(searches, second_in)
-  proof if are_true {
+  proof if have_a_record {
     chosen_scores(searches, second_in)
     translation.scores_add_up(
       groups_of(searches),
@@ -75,24 +75,24 @@ fn choice_in(index: Int, second_in: Size?) -> Size {
 }
 
 fn record_of(form: Form, page: Page, searches: [Search], second_in: Size?) -> Record {
-  spec are_true = are_searches_of(searches, form, page) and has_choices(searches, second_in)
+  spec have_a_record = can_be_assembled(searches, form, page, second_in)
   spec groups = groups_of(searches)
   spec picks = chosen_picks(searches, second_in)
-  claim if are_true {
+  claim if have_a_record {
     all_spell(groups, picks, result) and is_valid(form, page, result)
   }
 
-  proof if are_true { chosen_scores(searches, second_in) }
+  proof if have_a_record { chosen_scores(searches, second_in) }
   var texts = List.filled(form.fields.size, Text(""))
   for index, search in searches {
-    invariant if are_true {
+    invariant if have_a_record {
       every at in 0..index {
         every field, _ in groups[at].spans { spells_field(groups[at], picks[at], texts, field) }
       }
     }
 
     // This group overwrites no field of an earlier one.
-    proof if are_true {
+    proof if have_a_record {
       prove every at in 0..index {
         every field, _ in groups[at].spans { not search.group.spans.has(field) }
       } by {
@@ -104,7 +104,7 @@ fn record_of(form: Form, page: Page, searches: [Search], second_in: Size?) -> Re
     write_fields(edit texts, search.group, search.found[choice_in(index, second_in)].ranks)
   }
 
-  proof if are_true {
+  proof if have_a_record {
     translation.what_is_found_is_valid(groups, form, page, picks, texts)
   }
 
@@ -152,6 +152,11 @@ pub spec fn are_searches_of(searches: [Search], form: Form, page: Page) -> Bool 
   page.size <= 1 << 48
     and is_split_of(groups_of(searches), form, page)
     and every search in searches { search.is_sound() }
+}
+
+// They're searches of this page, and each has found the combination that's wanted of it.
+spec fn can_be_assembled(searches: [Search], form: Form, page: Page, second_in: Size?) -> Bool {
+  are_searches_of(searches, form, page) and has_choices(searches, second_in)
 }
 
 pub spec fn has_choices(searches: [Search], second_in: Size?) -> Bool {

@@ -2,16 +2,21 @@
 
 part of readings
 
+import ./records { are_searches_of }
+import ./search/outcomes { Outcome }
+import ./search/search { Search }
+
 fn verdict_on(outcome: Outcome, form: Form, page: Page, margin: Margin, limits: Limits) -> Verdict {
-  spec is_true_to_page = outcome.is_true_to(form, page)
-  claim if is_true_to_page and result is :no_valid_reading(obstacle) {
+  spec is_of_this_page = outcome.is_true_to(form, page)
+  claim if is_of_this_page and result.choice() is some(choice) { choice.is_true_to(form, page) }
+  claim if is_of_this_page and result is :no_valid_reading(obstacle) {
     obstacle.rules_out_all(form, page)
   }
 
   match outcome {
     :hopeless(unreadable) => {
       obstacle = obstacle_of([checks.format_check(unreadable.position.field)])
-      proof if is_true_to_page {
+      proof if is_of_this_page {
         a_hopeless_position_leaves_no_record(form, page, unreadable.position, obstacle)
       }
 
@@ -19,7 +24,7 @@ fn verdict_on(outcome: Outcome, form: Form, page: Page, margin: Margin, limits: 
     }
     :fault(failed, group) => {
       obstacle = obstacle_of(failed)
-      proof if is_true_to_page { a_group_stops_the_page(form, page, group, failed, obstacle) }
+      proof if is_of_this_page { a_group_stops_the_page(form, page, group, failed, obstacle) }
       :no_valid_reading(obstacle)
     }
     // Any other obstacle could blame sound fields, while one may be unreadable.
@@ -66,35 +71,20 @@ fn apply_limits(
 fn judge(form: Form, page: Page, searches: [Search], margin: Margin) -> Verdict {
   // This isn't a `proved require`, which every program that imports the package would have to
   // prove.
-  spec are_true = are_searches_of(searches, form, page)
+  spec are_of_this_page = are_searches_of(searches, form, page)
   claim result is not :held(_)
-  claim if result.choice() is some(choice) { choice.is_consistent() }
-  claim if are_true and result.choice() is some(choice) {
-    leads_by(searches, choice.lead) and choice.is_true_to(form, page)
-  }
-
-  // A record is never accepted while another valid one is within the margin.
+  claim if are_of_this_page and result.choice() is some(choice) { choice.is_true_to(form, page) }
   claim if result is :accepted(choice) { choice.lead.clears(margin) }
-  claim every picks: Picks {
-    if are_true and result is :accepted(_) and are_valid(searches, picks) {
-      are_the_best(searches, picks) or shortfall(searches, picks) > margin
-    }
-  }
-
-  claim if are_true and result.choice() is some(choice) and choice.runner_up is some(rival) {
+  claim if are_of_this_page
+      and result.choice() is some(choice)
+      and choice.runner_up is some(rival) {
     standing.weakest(searches) is some(index)
       and differ_as_found(searches[index], choice.best, rival)
       and differ_only_as_found(searches[index], choice.best, rival)
   }
 
-  claim if are_true and result is :no_valid_reading(obstacle) {
-    obstacle.rules_out_all(form, page) and every picks: Picks { not are_valid(searches, picks) }
-  }
-
-  claim every record: Record {
-    if are_true and is_valid(form, page, record) { result is not :no_valid_reading(_) }
-  } by {
-    a_valid_record_has_valid_picks(form, page, searches, record)
+  claim if are_of_this_page and result is :no_valid_reading(obstacle) {
+    obstacle.rules_out_all(form, page)
   }
 
   claim if result is :no_valid_reading(_) {
@@ -111,7 +101,7 @@ fn judge(form: Form, page: Page, searches: [Search], margin: Margin) -> Verdict 
       search = searches[weakest else panic("a page without fields is never impossible")]
       failed = search.failed_checks()
       obstacle = obstacle_of(failed)
-      proof if are_true {
+      proof if are_of_this_page {
         a_group_stops_the_page(form, page, search.group, failed, obstacle)
       }
 
@@ -129,7 +119,7 @@ fn judge(form: Form, page: Page, searches: [Search], margin: Margin) -> Verdict 
   }
 
   proof if weakest is some(index) { records.second_choice_costs_its_gap(searches, index) }
-  proof if are_true {
+  proof if are_of_this_page {
     prove every other: Record {
       if is_valid(form, page, other) and other != best.fields.values() {
         lead.allows_rival(best.score - score_on(page, other))
