@@ -30,8 +30,8 @@ pub fn position_to_inspect(
 ) -> Position? {
   match outcome {
     // There's no valid reading, so a marked position isn't named even as a last resort.
-    :hopeless(unreadable) => if unreadable.can_be_mended {
-      first_unmarked([unreadable.position], marks)
+    :hopeless(hopeless) => if hopeless.can_be_mended {
+      first_unmarked([hopeless.position], marks)
     } else {
       none
     }

@@ -177,7 +177,7 @@ pub fn choose(
     any index, field in form.fields {
       position.field == field.name
         and slots.is_hopeless(form, page, index, position.index)
-        and forms.matchers_of(form)[index].admits_something(position.index, page[index].size)
+        and forms.matchers_of(form)[index].is_suited_by_something(position.index, page[index].size)
     }
   }
 

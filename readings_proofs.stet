@@ -109,7 +109,7 @@ proof fn the_best_leads(
   require is_valid(form, page, other), other != best.fields.values()
   require searches.size <= 1 << 48  // The proof is much slower if it has to work this out.
 
-  claim lead.allows_rival(best.score - score_on(page, other))
+  claim lead.is_true_of_rival(best.score - score_on(page, other))
 
   picks = picks_of(groups, other)
   a_valid_record_has_valid_picks(form, page, searches, other)

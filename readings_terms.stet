@@ -38,7 +38,7 @@ spec fn Choice.is_true_to(self, form: Form, page: Page) -> Bool {
     })
     and every other: Record {
       if is_valid(form, page, other) and other != best {
-        @lead.allows_rival(@best.score - score_on(page, other))
+        @lead.is_true_of_rival(@best.score - score_on(page, other))
       }
     }
 }

@@ -14,10 +14,10 @@ fn verdict_on(outcome: Outcome, form: Form, page: Page, margin: Margin, limits: 
   }
 
   match outcome {
-    :hopeless(unreadable) => {
-      obstacle = obstacle_of([checks.format_check(unreadable.position.field)])
+    :hopeless(hopeless) => {
+      obstacle = obstacle_of([checks.format_check(hopeless.position.field)])
       proof if is_of_this_page {
-        a_hopeless_position_leaves_no_record(form, page, unreadable.position, obstacle)
+        a_hopeless_position_leaves_no_record(form, page, hopeless.position, obstacle)
       }
 
       :no_valid_reading(obstacle)
@@ -122,7 +122,7 @@ fn judge(form: Form, page: Page, searches: [Search], margin: Margin) -> Verdict 
   proof if are_of_this_page {
     prove every other: Record {
       if is_valid(form, page, other) and other != best.fields.values() {
-        lead.allows_rival(best.score - score_on(page, other))
+        lead.is_true_of_rival(best.score - score_on(page, other))
       }
     } by {
       the_best_leads(form, page, searches, best, lead, other)

@@ -68,8 +68,8 @@ pub fn scheme_of(check: Check) -> read Scheme? {
 
 pub spec fn Check.is_format(self) -> Bool { @rule is :format }
 
-// If it's a check digit, these texts spell a code of a length that its scheme allows.
-pub spec fn Check.allows_length_of(self, texts: [Text]) -> Bool {
+// If it's a check digit, these texts spell a code of a right length for its scheme.
+pub spec fn Check.gets_right_length_from(self, texts: [Text]) -> Bool {
   if @rule is :check_digit(scheme) {
     is_right_length(scheme, symbols_in(code_in(texts)))
   } else {
@@ -106,7 +106,7 @@ fn Ends.include(self, value: Integer) -> Bool {
 // There's a matcher and a text for each of the check's fields.
 internal fn Check.passes(self, matchers: [Frozen<Matcher>], ends: Ends, texts: [Text]) -> Bool {
   claim if @is_format() { result == matchers[0].accepts(texts[0]) }
-  claim if result { @allows_length_of(texts) } by { joining_keeps_the_chars(texts) }
+  claim if result { @gets_right_length_from(texts) } by { joining_keeps_the_chars(texts) }
 
   match @rule {
     :format => matchers[0].fits(texts[0])

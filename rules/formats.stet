@@ -112,11 +112,11 @@ fn columns_of(words: [Text]) -> Map<(Int, Int), Set<Char>> {
 }
 
 pub fn Matcher.fits(self, text: Str) -> Bool {
-  claim if result { @admits_all_of(text) }
+  claim if result { @is_suited_by_all_of(text) }
 
   chars = text.char_list()
   for index, char in chars {
-    if not @allows(char, index, chars.size) { return false }
+    if not @suits(char, index, chars.size) { return false }
   }
 
   match @format {
@@ -129,7 +129,7 @@ pub fn Matcher.fits(self, text: Str) -> Bool {
 
 // Whether the character suits this index: some text that fits, and has `width` characters, has it
 // there. One that doesn't is left out of the search, and costs no work.
-pub fn Matcher.allows(self, char: Char, index: Int, width: Int) -> Bool {
+pub fn Matcher.suits(self, char: Char, index: Int, width: Int) -> Bool {
   match @format {
     :anything => true
     :digits => char.is_digit()
@@ -143,7 +143,7 @@ pub fn Matcher.allows(self, char: Char, index: Int, width: Int) -> Bool {
 }
 
 // Padding and more digits can fill any room that's left over, so a character only needs room for
-// what has to come before and after it.
+// the shortest amount that has it. The examples are those amounts, for two places after a point.
 fn suits_number(
   char: Char,
   index: Int,
@@ -152,21 +152,29 @@ fn suits_number(
   point: Char,
   separator: Char,
 ) -> Bool {
-  // The fraction includes its point, and can stand alone, as in ".50".
+  // These are widths. The fraction is ".50", which is an amount by itself. With no places, the
+  // shortest amount is one digit.
   fraction = if places == 0 { 0 } else { Int(places) + 1 }
-  shortest = max(fraction, 1)
-  (before, after) = (index, width - 1 - index)
-  width >= shortest and match char {
-    '0'..='9' => before > 0 or after >= fraction
-    '-' => after >= shortest
-    ' ' => before >= shortest or after >= shortest
-    _ if char == point => 0 < places <= after
-    _ if char == separator => before > 0 and after >= 3 + fraction
+  shortest_amount = max(fraction, 1)
+  thousands_group = 3
+
+  (room_before, room_after) = (index, width - 1 - index)
+  width >= shortest_amount and match char {
+    // Either digit of ".50", or the 1 of "1.50". Only a whole digit can come first.
+    '0'..='9' => room_before > 0 or room_after >= fraction
+    // "-.50"
+    '-' => room_after >= shortest_amount
+    // ".50 " or " .50"
+    ' ' => room_before >= shortest_amount or room_after >= shortest_amount
+    // ".50"
+    _ if char == point => 0 < places <= room_after
+    // "1,000.50"
+    _ if char == separator => room_before > 0 and room_after >= thousands_group + fraction
     else => false
   }
 }
 
-// Whether a text of this width fits so long as each of its characters is allowed.
+// Whether a text of this width fits so long as each of its characters suits its position.
 pub fn Matcher.takes_any_mix(self, width: Int) -> Bool {
   match @format {
     :anything | :digits | :letters | :characters(_) => true
@@ -175,21 +183,21 @@ pub fn Matcher.takes_any_mix(self, width: Int) -> Bool {
   }
 }
 
-// Whether any character at all could stand there. None could in a field of the wrong length.
-pub fn Matcher.allows_something(self, index: Size, width: Size) -> Bool {
+// Whether any character at all suits this index. None does in a field of the wrong length.
+pub fn Matcher.something_suits(self, index: Size, width: Size) -> Bool {
   require index < width <= 1 << 48
-  claim if result { @admits_something(index, width) }
+  claim if result { @is_suited_by_something(index, width) }
 
   example: Char? = match @format {
     :anything | :digits => '0'
-    :decimal(_) | :decimal_comma(_) => "0.,".chars.first_where(char => @allows(char, index, width))
+    :decimal(_) | :decimal_comma(_) => "0.,".chars.first_where(char => @suits(char, index, width))
     :letters => 'A'
     :characters(alphabet) => alphabet.chars.first()
     :pattern(_) | :date(_) => @symbol_at(index, width)?.example()
     :one_of(_) => @columns.get((width, index))?.keys().first()
   }
 
-  example is some(char) and @allows(char, index, width)
+  example is some(char) and @suits(char, index, width)
 }
 
 fn Matcher.symbol_at(self, index: Int, width: Int) -> Symbol? {
@@ -217,13 +225,28 @@ fn Symbol.example(self) -> Char? {
   }
 }
 
-internal fn Format.has_unfinished_escape(self) -> Bool {
-  self is :pattern(pattern) and symbols_of(pattern).has(:unfinished)
+// Why a form can't have a field of some format.
+internal type Flaw =
+  // A pattern ends in a backslash that has nothing to escape.
+  | bad_pattern
+  // A layout doesn't have one year, one month and one day.
+  | bad_date_layout
+
+internal fn Format.flaw(self) -> Flaw? {
+  match self {
+    :pattern(pattern) => if symbols_of(pattern).has(:unfinished) { :bad_pattern } else { none }
+    :date(layout) => if is_date_layout(layout) { none } else { :bad_date_layout }
+    :anything
+      | :digits
+      | :letters
+      | :characters(_)
+      | :one_of(_)
+      | :decimal(_)
+      | :decimal_comma(_) => none
+  }
 }
 
-// A date's layout has to have one year, one month and one day.
-internal fn Format.is_well_formed(self) -> Bool {
-  :date(layout) = self else return true
+fn is_date_layout(layout: Str) -> Bool {
   (has_run(layout, "YYYY") or has_run(layout, "YY"))
     and has_run(layout, "MM")
     and has_run(layout, "DD")
@@ -294,29 +317,30 @@ fn date_part(text: Str, layout: Str, run: Str) -> Int? {
   (try text.slice(start, start + run.size)).to_int()
 }
 
-// Claims are written in these terms, which are false where the code wouldn't return.
+// Claims are written in these terms. `accepts` is `fits`, and `is_suited_by` is `suits`, except
+// that they're false where the code wouldn't return.
 
 pub spec fn Matcher.accepts(self, text: Str) -> Bool {
   opaque
 
-  claim if result { @admits_all_of(text) }
+  claim if result { @is_suited_by_all_of(text) }
 
   @fits(text) returns _ and @fits(text)
 }
 
-pub spec fn Matcher.admits(self, char: Char, index: Int, width: Int) -> Bool {
+pub spec fn Matcher.is_suited_by(self, char: Char, index: Int, width: Int) -> Bool {
   opaque
   0 <= index < width <= 1 << 48
-    and @allows(char, index, width) returns _
-    and @allows(char, index, width)
+    and @suits(char, index, width) returns _
+    and @suits(char, index, width)
 }
 
-pub spec fn Matcher.admits_something(self, index: Int, width: Int) -> Bool {
-  any char: Char { @admits(char, index, width) }
+pub spec fn Matcher.is_suited_by_something(self, index: Int, width: Int) -> Bool {
+  any char: Char { @is_suited_by(char, index, width) }
 }
 
 // The search would leave out none of the text's characters.
-pub spec fn Matcher.admits_all_of(self, text: Str) -> Bool {
+pub spec fn Matcher.is_suited_by_all_of(self, text: Str) -> Bool {
   chars = text.chars.remaining()
-  every index, char in chars { @admits(char, index, chars.size) }
+  every index, char in chars { @is_suited_by(char, index, chars.size) }
 }

@@ -68,9 +68,9 @@ test "a date has to be on the calendar" {
 }
 
 test "a layout needs one year, one month and one day" {
-  expect Format.date(each("YYMMDD", "MM/DD/YYYY")).is_well_formed()
-  expect not Format.date(each("", "MM/YY", "YYYMMDD", "D/MM/YY", "YYMMDDYY", "dd/mm/yyyy"))
-    .is_well_formed()
+  expect Format.date(each("YYMMDD", "MM/DD/YYYY")).flaw() is none
+  expect Format.date(each("", "MM/YY", "YYYMMDD", "D/MM/YY", "YYMMDDYY", "dd/mm/yyyy")).flaw()
+    == :bad_date_layout
 }
 
 test "no format panics on any text" (format: Format, text: Text) {

@@ -71,8 +71,12 @@ pub fn Form.new(take fields: List<Field>, take checks: List<Check> = []) -> Form
     invariant every at in 0..index { indexes.get(fields[at].name) == at }
 
     if indexes.has(field.name) { fail :duplicate_field(field.name) }
-    if not field.format.is_well_formed() { fail :bad_date_layout(field.name) }
-    if field.format.has_unfinished_escape() { fail :bad_pattern(field.name) }
+    match field.format.flaw() {
+      some(:bad_pattern) => fail :bad_pattern(field.name)
+      some(:bad_date_layout) => fail :bad_date_layout(field.name)
+      none => {}
+    }
+
     indexes[field.name] = index
   }
 
@@ -153,5 +157,5 @@ pub proof fn accepted_fields_fit(form: Form, texts: [Text], index: Size) {
 // A code that passes its check digit has a length that such a code can have.
 pub proof fn accepted_codes_have_right_lengths(constraint: Constraint, texts: [Text]) {
   require constraint.accepts(texts)
-  claim constraint.check.allows_length_of(texts)
+  claim constraint.check.gets_right_length_from(texts)
 }

@@ -7,13 +7,13 @@ import ../rules/forms { Form }
 import ./groups { Group }
 import ./screening { Screening, screen }
 import ./search { Search, reject_everything }
-import ./slots { Unreadable }
+import ./slots { Hopeless }
 import ./splitting { is_part_of, split }
 import ./standing { standing_of }
 
 pub type Outcome =
   // Nothing that was offered at this position suits its format.
-  | hopeless(Unreadable)
+  | hopeless(Hopeless)
   // These checks, which are one field's format or one check digit, reject all of some group.
   | fault(List<Check>, ProofOnly<Group>)
   // The work ran out on this search of one field by itself.
@@ -25,7 +25,7 @@ pub type Outcome =
 pub fn search_page(form: Form, page: Page, work_limit: Int) -> (Outcome, Int) {
   claim result.0.is_true_to(form, page)
 
-  groups = split(form, page) catch unreadable { return (:hopeless(unreadable), 0) }
+  groups = split(form, page) catch hopeless { return (:hopeless(hopeless), 0) }
   Screening { finding, work } = screen(form, page, groups, work_limit)
   match take finding {
     :fault(failed, group) => (:fault(failed, group), work)
@@ -40,7 +40,7 @@ pub fn search_page(form: Form, page: Page, work_limit: Int) -> (Outcome, Int) {
 
 pub spec fn Outcome.is_true_to(self, form: Form, page: Page) -> Bool {
   page.size == form.fields.size and match self {
-    :hopeless(unreadable) => unreadable.is_true_to(form, page)
+    :hopeless(hopeless) => hopeless.is_true_to(form, page)
     :fault(failed, group) => is_part_of(group, form, page) and reject_everything(failed, group)
     :undecided(search) => search.is_sound() and standing_of(search) is :unsolved
     :searched(searches) => are_searches_of(searches, form, page)

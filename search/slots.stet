@@ -15,20 +15,20 @@ pub type Slot {
   // As a `where`, this would compare each pair of options on every page.
   claim is_ranked(@options)
 
-// Nothing that was offered at this position suits its field's format. It can be mended if some
+// A position where nothing that was offered suits its field's format. It can be mended if some
 // other character would, which isn't so when the field has the wrong length.
-pub data Unreadable { position: Position, can_be_mended: Bool }
+pub data Hopeless { position: Position, can_be_mended: Bool }
 
-pub spec fn Unreadable.is_true_to(self, form: Form, page: Page) -> Bool {
+pub spec fn Hopeless.is_true_to(self, form: Form, page: Page) -> Bool {
   any index, field in form.fields {
     @position.field == field.name
       and is_hopeless(form, page, index, @position.index)
       and (not @can_be_mended
-        or matchers_of(form)[index].admits_something(@position.index, page[index].size))
+        or matchers_of(form)[index].is_suited_by_something(@position.index, page[index].size))
   }
 }
 
-pub fn slots_of(form: Form, page: Page, field: Size) -> List<Slot> fails Unreadable {
+pub fn slots_of(form: Form, page: Page, field: Size) -> List<Slot> fails Hopeless {
   require field < page.size == form.fields.size
   claim if succeeds {
     result.size == page[field].size and every index, slot in result {
@@ -36,7 +36,7 @@ pub fn slots_of(form: Form, page: Page, field: Size) -> List<Slot> fails Unreada
     }
   }
 
-  claim if fails Unreadable(unreadable) { unreadable.is_true_to(form, page) }
+  claim if fails Hopeless(hopeless) { hopeless.is_true_to(form, page) }
 
   (name, matcher) = (form.fields[field].name, matchers_of(form)[field])
   var slots = List<Slot>()
@@ -44,7 +44,7 @@ pub fn slots_of(form: Form, page: Page, field: Size) -> List<Slot> fails Unreada
     position = Position { field: name, index }
     options = options_among(offered, matcher.value, index, page[field].size)
     if options.is_empty() {
-      fail Unreadable { position, can_be_mended: matcher.allows_something(index, page[field].size) }
+      fail Hopeless { position, can_be_mended: matcher.something_suits(index, page[field].size) }
     }
 
     slots.push(Slot { field, position, options })
@@ -62,7 +62,7 @@ fn options_among(
   require index < width <= 1 << 48
   claim are_options_among(result, offered, matcher, index, width) and is_ranked(result)
 
-  ranked(offered.filter(each => matcher.allows(each.char, index, width)))
+  ranked(offered.filter(each => matcher.suits(each.char, index, width)))
 }
 
 // A character that's offered twice keeps only its higher score, or a record would be its own rival.
@@ -112,7 +112,7 @@ pub spec fn are_options_among(
       offers(offered, option.char) and option.score == best_score(offered, option.char)
     })
     and every each in offered {
-      if matcher.admits(each.char, index, width) { offers(options, each.char) }
+      if matcher.is_suited_by(each.char, index, width) { offers(options, each.char) }
     }
 }
 
@@ -132,6 +132,6 @@ pub spec fn is_hopeless(form: Form, page: Page, field: Int, index: Int) -> Bool 
   0 <= field < page.size == form.fields.size
     and 0 <= index < page[field].size
     and every each in page[field][index] {
-      not matchers_of(form)[field].admits(each.char, index, page[field].size)
+      not matchers_of(form)[field].is_suited_by(each.char, index, page[field].size)
     }
 }

@@ -7,12 +7,12 @@ import graph
 import ../pages { Page, Record, char_score, field_score }
 import ../rules/forms { Constraint, Form, constraints_of }
 import ./groups { Group, Link, Span }
-import ./slots { Slot, Unreadable, slots_of }
+import ./slots { Slot, Hopeless, slots_of }
 
-pub fn split(form: Form, page: Page) -> List<Group> fails Unreadable {
+pub fn split(form: Form, page: Page) -> List<Group> fails Hopeless {
   require page.size == form.fields.size
   claim if succeeds { is_split_of(result, form, page) }
-  claim if fails Unreadable(unreadable) { unreadable.is_true_to(form, page) }
+  claim if fails Hopeless(hopeless) { hopeless.is_true_to(form, page) }
 
   homes = group_indexes(form)
   var groups = List.filled(homes.max().map(last => last + 1) else 0, Group {})
@@ -42,7 +42,7 @@ pub fn split(form: Form, page: Page) -> List<Group> fails Unreadable {
 }
 
 // A group of just this field, with no check but its format.
-pub fn field_alone(form: Form, page: Page, field: Size) -> Group fails Unreadable {
+pub fn field_alone(form: Form, page: Page, field: Size) -> Group fails Hopeless {
   require field < page.size == form.fields.size
   claim if succeeds {
     is_part_of(result, form, page) and is_field_alone(result, form, field)
@@ -67,7 +67,7 @@ fn group_indexes(form: Form) -> List<Size> {
   sets.labels(form.fields.size).map(label => indexes.get_or_insert(label, indexes.size))
 }
 
-fn add_field(edit group: Group, form: Form, page: Page, field: Size) fails Unreadable {
+fn add_field(edit group: Group, form: Form, page: Page, field: Size) fails Hopeless {
   require field < page.size == form.fields.size
 
   spec was_laid_out =
@@ -79,7 +79,7 @@ fn add_field(edit group: Group, form: Form, page: Page, field: Size) fails Unrea
     }
   }
 
-  claim if fails Unreadable(unreadable) { unreadable.is_true_to(form, page) }
+  claim if fails Hopeless(hopeless) { hopeless.is_true_to(form, page) }
 
   spec before = group
   start = group.slots.size

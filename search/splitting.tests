@@ -22,7 +22,7 @@ test "a slot has each character that suits its format once, with the best first"
 
 test "a position with nothing that suits its format is named" {
   offered: List<Alternative> = each([], [Alternative('B', 0)])
-  expect split(Form([Field("a", :digits)]), [[three_or_eight, offered]]) fails Unreadable {
+  expect split(Form([Field("a", :digits)]), [[three_or_eight, offered]]) fails Hopeless {
     position: Position { field: "a", index: 1 },
     can_be_mended: true,
   }

@@ -241,12 +241,13 @@ pub spec fn shortfall_at(searches: [Search], picks: Picks, index: Int) -> Int {
 pub spec fn leads_by(searches: [Search], lead: Lead) -> Bool {
   every picks: Picks {
     if are_valid(searches, picks) and not are_the_best(searches, picks) {
-      lead.allows_rival(shortfall(searches, picks))
+      lead.is_true_of_rival(shortfall(searches, picks))
     }
   }
 }
 
-pub spec fn Lead.allows_rival(self, behind: Int) -> Bool {
+// A valid record could be this far behind the best one, without making the lead false.
+pub spec fn Lead.is_true_of_rival(self, behind: Int) -> Bool {
   self is :exactly(points) | :at_least(points) and behind >= max(points, 0)
 }
 
@@ -261,7 +262,7 @@ spec fn is_true_of_group(standing: Standing, search: Search) -> Bool {
 spec fn group_leads_by(search: Search, lead: Lead) -> Bool {
   search.found.size > 0 and every ranks: List<Size> {
     if search.group.is_valid(ranks) and ranks != search.found[0].ranks {
-      lead.allows_rival(search.found[0].score - search.group.exact_score(ranks))
+      lead.is_true_of_rival(search.found[0].score - search.group.exact_score(ranks))
     }
   }
 }

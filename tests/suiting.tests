@@ -75,9 +75,9 @@ test "an amount may still be padded, signed, grouped or begin with its point" {
 fn expect_suiting(format: Format, columns: [Set<Char>], candidates: Str) {
   (matcher, width) = (Matcher(format), columns.size)
   for index, column in columns {
-    suiting = Set.of(candidates.chars.filter(char => matcher.allows(char, index, width)))
+    suiting = Set.of(candidates.chars.filter(char => matcher.suits(char, index, width)))
     expect (width, index, suiting) == (width, index, column)
-    expect matcher.allows_something(index, width) == not column.is_empty()
+    expect matcher.something_suits(index, width) == not column.is_empty()
   }
 }
 
