@@ -1,6 +1,6 @@
 // A kind of page: its fields, and the checks that connect them.
 
-import ./checks { Check, Ends, Mistake, format_check }
+import ./checks { Check, Mistake, Rule, format_check }
 import ./formats { Format, Matcher }
 
 pub data Field { name: Text, format: Format }
@@ -30,8 +30,9 @@ pub type Constraint {
   pub readonly check: Check,
   pub readonly fields: List<Size>,
   matchers: List<Frozen<Matcher>>,
-  ends: Ends,
+  rule: Frozen<Rule>,
 }
+  claim @check.has_rule(@rule.value)
 
 // Each case has the name of the field or the check that's at fault.
 pub type FormError =
@@ -90,8 +91,8 @@ pub fn Form.new(take fields: List<Field>, take checks: List<Check> = []) -> Form
 
     used = check.fields.map(name => indexes.get(name) else fail FormError.unknown_field(name))
     own = used.map(index => matchers[index])
-    if check.mistake(own) is some(mistake) { fail :bad_check(check.name, mistake) }
-    constraints.push(Constraint { check, fields: used, matchers: own, ends: check.ends(own) })
+    rule = check.rule_for(own) catch mistake { fail :bad_check(check.name, mistake) }
+    constraints.push(Constraint { check, fields: used, matchers: own, rule })
   }
 
   Form { fields, matchers, constraints }
@@ -102,7 +103,7 @@ pub fn constraints_of(form: Form) -> [Constraint] { form.constraints }
 pub fn matchers_of(form: Form) -> [Frozen<Matcher>] { form.matchers }
 
 // Takes the texts of the constraint's own fields.
-pub fn Constraint.passes(self, texts: [Text]) -> Bool { @check.passes(@matchers, @ends, texts) }
+pub fn Constraint.passes(self, texts: [Text]) -> Bool { @rule.passes(@matchers, texts) }
 
 // Whether a record, with a text for each field in the form's order, fits every format and passes
 // every check.
