@@ -251,10 +251,14 @@ fn calls_in(group: Group, measured_from: [Size]) -> List<Doubt> {
     }
   }
 
-  group.all_slots().filter(at => group.slots[at].options.size > 1).map(at => {
+  var calls = List<Doubt>()
+  for at, slot in group.slots {
+    if slot.options.size == 1 { continue }
     taken = measured_from[at]
-    Doubt(group.slots[at], taken, other: if taken == 0 { 1 } else { 0 })
-  })
+    calls.push(Doubt(slot, taken, other: if taken == 0 { 1 } else { 0 }))
+  }
+
+  calls
 }
 
 // They're measured from the first choices, and the closest is first.
