@@ -238,18 +238,43 @@ fn least_settled(report: Report, page: Page, field: Int) -> List<Int> {
   [field]
 }
 
-// Among these fields, the position has to be one with the least measure.
-fn expect_least(position: Position, page: Page, fields: [Int], measure: fn(Int, Int) -> Int?) {
-  var measures = Map<Position, Int>()
+// The positions in these fields that have a measure, from the least measure to the greatest. A tie
+// goes to the first in the form's order, and then by index.
+fn ranked_by(page: Page, fields: [Int], measure: fn(Int, Int) -> Int?) -> List<Position> {
+  var places = List<(Int, Int, Size)>()
   for field in fields {
     for index in 0..page.offered[field].size {
-      if measure(field, index) is some(amount) {
-        measures[Position { field: page.fields[field].name, index }] = amount
-      }
+      if measure(field, index) is some(amount) { places.push((amount, field, index)) }
     }
   }
 
-  expect measures.has(position) and measures.get(position) == measures.values().min()
+  places.sorted().map(((_, field, index)) => Position { field: page.fields[field].name, index })
+}
+
+// The positions in these fields where two characters suit, with the closest call first. Without a
+// record to measure from, it goes by the first choices.
+fn closest_calls(page: Page, fields: [Int], measured_from: Reading?) -> List<Position> {
+  chosen = measured_from.map(chars_of)
+  ranked_by(page, fields, (field, index) => {
+    var scores = scores_at(page, field, index)
+    char = chosen.map(chars => chars[field][index])
+      else (try scores.entry_list().max_by(entry => entry.value)).key
+    (try scores.swap_remove(char)) - try scores.values().max()
+  })
+}
+
+// The places where the two differ, starting where the scanner backs the best least.
+fn differences(page: Page, best: Reading, runner_up: Reading) -> List<Position> {
+  (chosen, rival) = (chars_of(best), chars_of(runner_up))
+  ranked_by(page, page.indexes(), (field, index) => {
+    (ours, theirs) = (chosen[field][index], rival[field][index])
+    scores = scores_at(page, field, index)
+    if ours == theirs { none } else { scores[ours] - scores[theirs] }
+  })
+}
+
+fn field_of(page: Page, position: Position) -> Int {
+  page.fields.find_where(field => field.name == position.field) else panic("no such field")
 }
 
 fn chars_of(reading: Reading) -> List<List<Char>> {
@@ -283,37 +308,10 @@ fn expect_right_position(report: Report, page: Page) {
   }
 
   position = report.inspect else return
-  own = page.fields.find_where(field => field.name == position.field) else panic("no such field")
-  choice = match report.verdict {
-    :no_valid_reading(_) => {
-      expect scores_at(page, own, position.index).is_empty()
-      return
-    }
-    :accepted(made) | :too_close(made) => some(made)
-    :out_of_work(made) => made
-    :held(_) => panic("a page without limits was held")
-  }
-
-  best = choice.map(made => chars_of(made.best))
-  if best is some(chosen) and choice?.runner_up.map(chars_of) is some(rival) {
-    // Of the places where they differ, it's the one where the scanner backs the best least.
-    expect_least(position, page, page.indexes(), (field, index) => {
-      (ours, theirs) = (chosen[field][index], rival[field][index])
-      scores = scores_at(page, field, index)
-      if ours == theirs { none } else { scores[ours] - scores[theirs] }
-    })
+  if report.verdict is :no_valid_reading(_) {
+    expect scores_at(page, field_of(page, position), position.index).is_empty()
   } else {
-    // It's the closest call. Without a best record, that's of the first choices.
-    expect_least(position, page, least_settled(report, page, own), (field, index) => {
-      var scores = scores_at(page, field, index)
-      char = if best is some(chosen) {
-        chosen[field][index]
-      } else {
-        (try scores.entry_list().max_by(entry => entry.value)).key
-      }
-
-      (try scores.swap_remove(char)) - try scores.values().max()
-    })
+    expect places_to_look(report, position, page).first() == position
   }
 }
 
@@ -347,8 +345,7 @@ fn expect_right_report(report: Report, margin: Int, page: Page, valid: Records) 
 }
 
 fn where_to_look(page: Page, record: Reading, first: Correction, limits: Limits) -> Position {
-  own = page.fields.find_where(field => field.name == first.position.field)
-    else panic("no such field")
+  own = field_of(page, first.position)
   offered = page.offered[own][first.position.index]
   top = offered.map(each => each.score).max()
   would_still_fit = offered.any(each => {
@@ -361,17 +358,7 @@ fn where_to_look(page: Page, record: Reading, first: Correction, limits: Limits)
     return first.position
   }
 
-  var calls = List<(Int, Int, Int)>()
-  for field in connected_to(page, own) {
-    for index in 0..page.offered[field].size {
-      if scores_at(page, field, index).values().sorted().reversed() is [best, second, ..] {
-        calls.push((best - second, field, index))
-      }
-    }
-  }
-
-  (_, field, index) = calls.sorted()[0]
-  Position { field: page.fields[field].name, index }
+  closest_calls(page, connected_to(page, own), measured_from: none)[0]
 }
 
 // What a report has to become when there are limits.
@@ -511,60 +498,29 @@ test "pages are held in place of each verdict that has a best record" {
   expect counts.size == 3 and counts.all((_, count) => count >= 50)
 }
 
-// The positions in these fields that have a measure, from the least measure to the greatest. A tie
-// goes to the first in the form's order, and then by index.
-fn ranked_by(page: Page, fields: [Int], measure: fn(Int, Int) -> Int?) -> List<Position> {
-  var places = List<(Int, Int, Size)>()
-  for field in fields {
-    for index in 0..page.offered[field].size {
-      if measure(field, index) is some(amount) { places.push((amount, field, index)) }
-    }
-  }
-
-  places.sorted().map(((_, field, index)) => Position { field: page.fields[field].name, index })
-}
-
-// The positions in these fields where two characters suit, with the closest call first. Without a
-// record, it goes by the first choices.
-fn calls_in(page: Page, fields: [Int], record: Reading?) -> List<Position> {
-  chosen = record.map(chars_of)
-  ranked_by(page, fields, (field, index) => {
-    scores = scores_at(page, field, index)
-    if scores.size < 2 { return none }
-    char = chosen.map(chars => chars[field][index])
-      else (try scores.entry_list().max_by(entry => entry.value)).key
-    scores[char]
-      - try scores
-        .filter_map((other, score) => {
-          if other == char { none } else { score }
-        })
-        .max()
-  })
-}
-
-// The positions that may take the place of the one that an unmarked page names, in order.
+// The useful positions, in order, on a page that names `usual` when nothing is marked. Unless the
+// page is held, that should be the first of them.
 fn places_to_look(plain: Report, usual: Position, page: Page) -> List<Position> {
   choice = match plain.verdict {
     :no_valid_reading(_) => return []
     :held(hold) => {
       compared = page.indexes().filter(field => hold.fields.has(page.fields[field].name))
-      return hold.over_limit.map(each => each.position) + calls_in(page, compared, none)
+      return hold.over_limit.map(each => each.position)
+        + closest_calls(page, compared, measured_from: none)
     }
     :accepted(made) | :too_close(made) => some(made)
     :out_of_work(made) => made
   }
 
   if choice is some(made) and made.runner_up is some(runner_up) {
-    (best, rival) = (chars_of(made.best), chars_of(runner_up))
-    return ranked_by(page, page.indexes(), (field, index) => {
-      (ours, theirs) = (best[field][index], rival[field][index])
-      scores = scores_at(page, field, index)
-      if ours == theirs { none } else { scores[ours] - scores[theirs] }
-    })
+    return differences(page, made.best, runner_up)
   }
 
-  own = page.fields.find_where(field => field.name == usual.field) else panic("no such field")
-  calls_in(page, least_settled(plain, page, own), choice?.best)
+  closest_calls(
+    page,
+    least_settled(plain, page, field_of(page, usual)),
+    measured_from: choice?.best,
+  )
 }
 
 // What a report has to become when these positions are marked.
