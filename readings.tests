@@ -1,17 +1,7 @@
-fn bill() -> Form {
-  Form(["net", "tax", "total"].map(name => Field(name, :decimal(2))), [
-    Check.sum(["net", "tax"], total: "total"),
-  ])
-}
+import ./tests/helpers { at, bill, scanned_bill }
 
 // The scanner's first choices don't add up.
-fn misread_bill() -> Scan {
-  var scan = Scan()
-  scan.set_text("total", "15.60")
-  scan.set_text("net", "18.00")
-  scan.set_text("tax", "2.60")
-  scan
-}
+fn misread_bill() -> Scan { scanned_bill("18.00", "2.60", "15.60") }
 
 // It can be mended as 13.00 + 2.60 for 100 points, or as 18.00 + 1.60 = 19.60 for 700.
 fn doubtful_bill() -> Scan {
@@ -132,7 +122,7 @@ test "a scan has to have just the form's fields" {
 
 test "a person is sent to where a check overruled the scanner, and settles the matter" {
   var scan = doubtful_bill()
-  position = Position { field: "net", index: 1 }
+  position = at("net", 1)
   expect choose(bill(), scan, margin: 1000, work_limit: each(0, 1, 100)).inspect == position
 
   (seen, total) = each(('3', "15.60"), ('8', "19.60"))
@@ -148,7 +138,7 @@ test "a character that's confirmed scores 0, whatever the scanner gave it" {
   :too_close(before) = choose(form, scan, margin: 20).verdict else panic("not too close")
   expect "{before.best}" == "a=13" and before.best.score == 155 and before.lead == :exactly(5)
 
-  scan.confirm(Position { field: "a", index: 1 }, '3')
+  scan.confirm(at("a", 1), '3')
   :accepted(after) = choose(form, scan, margin: 20).verdict else panic("not accepted")
   expect "{after.best}" == "a=13" and after.best.score == 95 and after.lead == :unrivaled
 }
@@ -156,7 +146,7 @@ test "a character that's confirmed scores 0, whatever the scanner gave it" {
 test "a doubt that the checks have settled isn't worth a look" {
   var scan = doubtful_bill()
   scan.offer("tax", 3, '9', score: 500)
-  expect choose(bill(), scan, margin: 1000).inspect == Position { field: "net", index: 1 }
+  expect choose(bill(), scan, margin: 1000).inspect == at("net", 1)
 }
 
 test "when the work runs out, a person is sent to the closest call" {
@@ -170,7 +160,7 @@ test "when the work runs out, a person is sent to the closest call" {
 
   report = choose(bill(), scan, margin: 1000, work_limit: 0)
   expect report.verdict is :out_of_work(_)
-  expect report.inspect == Position { field: closest, index: 0 }
+  expect report.inspect == at(closest, 0)
 }
 
 test "the closest call is looked for in the least settled fields" {
@@ -178,17 +168,15 @@ test "the closest call is looked for in the least settled fields" {
   var scan = Scan()
   scan.set("a", [[Alternative('3', 0), Alternative('8', -1)]])
   scan.set("b", [[Alternative('3', 0), Alternative('8', -500)]])
-  expect choose(form, scan, margin: 1000, work_limit: 0).inspect
-    == Position { field: "b", index: 0 }
-  expect choose(form, scan, margin: 1000, work_limit: 1).inspect
-    == Position { field: "a", index: 0 }
+  expect choose(form, scan, margin: 1000, work_limit: 0).inspect == at("b", 0)
+  expect choose(form, scan, margin: 1000, work_limit: 1).inspect == at("a", 0)
 }
 
 test "with no valid reading, a position is named only if nothing offered there fits" {
   var scan = misread_bill()
   expect choose(bill(), scan, margin: 0).inspect is none
   scan.set_text("tax", "2.6O")
-  expect choose(bill(), scan, margin: 0).inspect == Position { field: "tax", index: 3 }
+  expect choose(bill(), scan, margin: 0).inspect == at("tax", 3)
 }
 
 test "a field of the wrong length has to be retyped, so no position is named" {
@@ -244,8 +232,7 @@ test "a person can read what went wrong, and how sure an answer is" {
   expect Check.sum(["a", "b"], total: "d", minus: ["c"]).name == "a + b - c = d"
   expect "{Lead.at_least(5)}" == "a lead of at least 5"
   expect "{ScanError.missing_field("tax")}" == "the scan lacks the field tax"
-  expect "{ScanError.unknown_position(Position { field: "tax", index: 0 })}"
-    == "the scan has no character 1 of tax"
+  expect "{ScanError.unknown_position(at("tax", 0))}" == "the scan has no character 1 of tax"
   expect "{ScanError.limit_on_unknown_field("vat")}"
     == "there's a limit for vat, which isn't a field"
   expect "{FormError.bad_pattern("code")}"

@@ -6,7 +6,7 @@ fn form_for(scheme: Scheme) -> Form {
   Form([Field("code", :anything)], [Check.check_digit(scheme, ["code"])])
 }
 
-fn scan_of(code: Str) -> Scan {
+fn scanned_code(code: Str) -> Scan {
   var scan = Scan()
   scan.set_text("code", code)
   scan
@@ -19,19 +19,19 @@ fn blames_the_code(report: Report) -> Bool {
 }
 
 test "an IBAN that lost a digit isn't mended to suit its check digits" {
-  var scan = scan_of("DE8937040044053201300")
+  var scan = scanned_code("DE8937040044053201300")
   scan.offer("code", 11, '1', score: -2500)
   expect blames_the_code(choose(form_for(:iban), scan, margin: 2000))
 }
 
 test "a GS1 code that lost a digit isn't mended to suit its check digit" {
-  var scan = scan_of("03600029145")
+  var scan = scanned_code("03600029145")
   scan.offer("code", 10, '3', score: -900)
   expect blames_the_code(choose(form_for(:gs1), scan, margin: 2000))
 }
 
 test "a GS1 code of 13 digits that lost one is only caught by a pattern" {
-  var scan = scan_of("400638133393")
+  var scan = scanned_code("400638133393")
   scan.offer("code", 11, '0', score: -900)
   expect choose(form_for(:gs1), scan, margin: 2000).verdict is :accepted(choice)
     and choice.best.fields.get("code") == "400638133390"
@@ -45,11 +45,13 @@ test "a GS1 code of 13 digits that lost one is only caught by a pattern" {
 }
 
 test "an IBAN of an unlisted country has no valid reading, though its check digits suit" {
-  expect blames_the_code(choose(form_for(:iban), scan_of("ZZ22370400440532013000"), margin: 2000))
+  expect blames_the_code(
+    choose(form_for(:iban), scanned_code("ZZ22370400440532013000"), margin: 2000)
+  )
 }
 
 test "a code that's too long is mended by reading a digit as a space" {
-  var scan = scan_of("DE8913704 0044 0532 0130 00")
+  var scan = scanned_code("DE8913704 0044 0532 0130 00")
   scan.offer("code", 4, ' ', score: -300)
   expect choose(form_for(:iban), scan, margin: 2000).verdict is :accepted(choice)
     and choice.best.fields.get("code") == "DE89 3704 0044 0532 0130 00"
@@ -66,7 +68,7 @@ test "a code of a right length is accepted" {
     (Scheme.gs1, "978-0-306-40615-7"),
   )
 
-  expect choose(form_for(scheme), scan_of(code), margin: 2000).verdict is :accepted(choice)
+  expect choose(form_for(scheme), scanned_code(code), margin: 2000).verdict is :accepted(choice)
     and choice.best.fields.get("code") == code
 }
 
@@ -78,7 +80,7 @@ test "doubts that can't give a code a right length cost no work" {
     (Scheme.isbn10, "0-306-40615"),
   )
 
-  var scan = scan_of(code)
+  var scan = scanned_code(code)
   for index, char in code.char_list() {
     if char == 'D' { scan.offer("code", index, 'O', score: -500) }
     if not char.is_digit() { continue }

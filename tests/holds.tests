@@ -1,27 +1,11 @@
 // Pages whose best record overrules the scanner further than the caller allows.
 
-import readings {
-  Alternative, Check, Correction, Field, Form, Hold, Limits, Position, Report, Scan, choose,
-}
-
-fn bill(others: List<Field> = []) -> Form {
-  amounts = ["net", "tax", "total"].map(name => Field(name, :decimal(2)))
-  Form(amounts + others, [Check.sum(["net", "tax"], total: "total")])
-}
-
-fn scanned_bill(net: Str, tax: Str, total: Str) -> Scan {
-  var scan = Scan()
-  scan.set_text("net", net)
-  scan.set_text("tax", tax)
-  scan.set_text("total", total)
-  scan
-}
+import readings { Alternative, Check, Correction, Field, Form, Hold, Limits, Report, Scan, choose }
+import ./helpers { at, bill, bill_missing_a_five, bill_with_three_doubts, scanned_bill }
 
 fn read_page(form: Form, scan: Scan, limits: Limits = Limits {}) -> Report {
   choose(form, scan, margin: 2000, limits: limits)
 }
-
-fn at(field: Str, index: Size) -> Position { Position { field, index } }
 
 fn hold_in(report: Report) -> Hold {
   :held(hold) = report.verdict else panic("not held")
@@ -57,14 +41,6 @@ test "a bill that's wrong on paper is held, though it's unrivaled" {
 
   scan.confirm(at("net", 0), '1')
   expect read_page(bill(), scan, Limits { page: 2000 }).verdict is :no_valid_reading(_)
-}
-
-// The total's true 5 wasn't offered.
-fn bill_missing_a_five() -> Scan {
-  var scan = scanned_bill("13.00", "2.60", "16.60")
-  scan.offer("tax", 0, '3', score: -2700)
-  scan.offer("total", 1, '8', score: -900)
-  scan
 }
 
 test "when a sure character is overruled, a person is sent to the closest call connected to it" {
@@ -255,8 +231,6 @@ test "of the characters that tie for the top, it's enough that the field could k
 }
 
 test "a digit that its field could keep still sends a person to the closest call" {
-  var scan = bill_missing_a_five()
-  scan.offer("net", 1, '8', score: -1500)
-  report = read_page(bill(), scan, Limits { page: 2000 })
+  report = read_page(bill(), bill_with_three_doubts(), Limits { page: 2000 })
   expect report.verdict is :held(_) and report.inspect == at("total", 1)
 }

@@ -4,21 +4,7 @@ import readings {
   Alternative, Check, Correction, Field, Form, Hold, Limits, Position, Report, Scan, ScanError,
   choose,
 }
-
-fn at(field: Str, index: Size) -> Position { Position { field, index } }
-
-fn bill() -> Form {
-  amounts = ["net", "tax", "total"].map(name => Field(name, :decimal(2)))
-  Form(amounts, [Check.sum(["net", "tax"], total: "total")])
-}
-
-fn scanned_bill(net: Str, tax: Str, total: Str) -> Scan {
-  var scan = Scan()
-  scan.set_text("net", net)
-  scan.set_text("tax", tax)
-  scan.set_text("total", total)
-  scan
-}
+import ./helpers { at, bill, bill_with_three_doubts, scanned_bill }
 
 fn with_marks(take scan: Scan, positions: [Position]) -> Scan {
   for position in positions { scan.mark_illegible(position) }
@@ -131,17 +117,8 @@ test "a tie for the next place goes to the first in the form's order, and then b
   expect_named_in_turn(positions, bill(), scan, work_limit: each(0, 100))
 }
 
-// The total's true 5 wasn't offered.
-fn bill_missing_a_five() -> Scan {
-  var scan = scanned_bill("13.00", "2.60", "16.60")
-  scan.offer("net", 1, '8', score: -1500)
-  scan.offer("tax", 0, '3', score: -2700)
-  scan.offer("total", 1, '8', score: -900)
-  scan
-}
-
 test "when the work runs out, the closest calls are named in turn" {
-  scan = bill_missing_a_five()
+  scan = bill_with_three_doubts()
   expect choose(bill(), scan, margin: 2000, work_limit: 0).verdict == :out_of_work(none)
   expect_named_in_turn([at("total", 1), at("net", 1), at("tax", 0)], bill(), scan, work_limit: 0)
 }
@@ -152,7 +129,7 @@ test "with a best record but no runner-up, calls are measured from it unless the
     (Limits { page: 2000 }, [at("total", 1), at("tax", 0), at("net", 1)]),
   )
 
-  scan = bill_missing_a_five()
+  scan = bill_with_three_doubts()
   verdict = choose(bill(), scan, margin: 20_000, work_limit: 4, limits).verdict
   :out_of_work(some(choice)) | :held(Hold { choice, .. }) = verdict else panic("no best record")
   expect (verdict is :held(_)) == (limits.page is not none)
@@ -185,7 +162,7 @@ test "with no valid reading, a marked position isn't named, and nor is another" 
 }
 
 test "a held page names its corrections over the limit next, and then the closest calls" {
-  (scan, limits) = (bill_missing_a_five(), Limits { page: 2000 })
+  (scan, limits) = (bill_with_three_doubts(), Limits { page: 2000 })
   expect choose(bill(), scan, margin: 2000, limits: limits).verdict is :held(hold)
     and hold.choice.best.fields.get("tax") == "3.60"
   expect_named_in_turn([at("total", 1), at("tax", 0), at("net", 1)], bill(), scan, limits: limits)
