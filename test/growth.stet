@@ -1,9 +1,8 @@
 // Times pairs of jobs that should take about as long as each other, to catch a cost that grows with
 // the wrong thing. Comparing two times makes the speed of the machine irrelevant.
 
-import readings {
-  Alternative, Check, Field, Form, Format, Limits, Position, Scan, Weighting, choose,
-}
+import readings { Alternative, Check, Field, Form, Format, Limits, Scan, Weighting, choose }
+import ./row_pages { holds_every_row, marked_rows, row_names }
 
 fn time_of<E>(job: fn() fails E) -> Duration {
   start = Clock.monotonic()
@@ -36,7 +35,7 @@ fn use_up(form: Form, scan: Scan, work_limit: Int, pages: Int) {
 }
 
 // Each character could also be one of the three after it.
-fn doubtful(text: Str) -> Scan {
+fn doubtful_scan(text: Str) -> Scan {
   var scan = Scan()
   scan.set("a", text.bytes.map(byte => {
     List.filled_by(4, rank => Alternative(Char(byte + u8(rank)), -rank))
@@ -48,7 +47,7 @@ fn doubtful(text: Str) -> Scan {
 // Both formats allow the same doubts in this text. It's tried as one hard page and as many easy
 // ones.
 fn costs_no_more(name: Str, text: Str, small: Format, large: Format) -> Bool {
-  (usual, form, scan) = (hopeless_form(small), hopeless_form(large), doubtful(text))
+  (usual, form, scan) = (hopeless_form(small), hopeless_form(large), doubtful_scan(text))
   [(5000, 1), (1, 500)].count(
     ((work, pages)) => not is_as_quick(
       "{name}, {pages.with_noun("page", "pages")}",
@@ -75,7 +74,7 @@ fn read_page(dimension: Dimension, size: Size) {
   }
 
   is_one_field = dimension is :alternatives | :positions
-  names = List.filled_by(if is_one_field { 1 } else { size }, row => "row {row}")
+  names = row_names(if is_one_field { 1 } else { size })
   checks: List<Check> = match dimension {
     :alternatives | :positions | :separate_fields => []
     :fields_in_a_sum => [Check.sum(names[1..], total: names[0])]
@@ -90,49 +89,28 @@ fn read_page(dimension: Dimension, size: Size) {
 }
 
 // One large page should take as long as a hundred that are each a hundredth of its size.
-fn grows_in_step(dimension: Dimension) -> Bool {
+fn grows_in_step<E>(name: Str, job: readonly fn(Size) fails E) -> Bool {
   is_as_quick(
-    "many {dimension.name}",
+    "many {name}",
     () => {
-      for _ in 0..100 { read_page(dimension, 200) }
+      for _ in 0..100 { job(200) }
     },
-    () => read_page(dimension, 20_000),
+    () => job(20_000),
   )
 }
 
-// Each field has a correction that's over its own limit and the page's.
 fn hold_page(size: Size) {
-  names = List.filled_by(size, row => "row {row}")
-  var scan = Scan()
-  for row, name in names {
-    scan.set(name, [[Alternative('O', 0), Alternative('0', -1 - row)]])
-  }
-
-  form = Form(names.map(name => Field(name, :digits)))
-  limits = Limits { page: 0, fields: Map.of(names, name => (name, 0)) }
-  if choose(form, scan, margin: 0, limits: limits).verdict is not :held(_) {
-    panic("it wasn't held")
-  }
+  if not holds_every_row(size, :separate) { panic("it wasn't held") }
 }
 
-// Each field has a correction and a close call, and all are marked. Then each is scanned again.
+// Every position is marked, and then each field is scanned again.
 fn mark_page(size: Size) {
-  names = List.filled_by(size, row => "row {row}")
-  var scan = Scan()
-  for name in names {
-    scan.set(name, [
-      [Alternative('O', 0), Alternative('0', -1)],
-      [Alternative('3', 0), Alternative('8', -1)],
-    ])
-    for index in 0..2 { scan.mark_illegible(Position { field: name, index }) }
-  }
-
-  form = Form(names.map(name => Field(name, :digits)))
+  var (form, scan) = marked_rows(size, :separate)
   if choose(form, scan, margin: 0, limits: Limits { page: 0 }).verdict is not :held(_) {
     panic("it wasn't held")
   }
 
-  for name in names { scan.set_text(name, "03") }
+  for field in form.fields { scan.set_text(field.name, "03") }
 }
 
 fn account(number: Int) -> Text { (7919 * number).zero_pad(10) }
@@ -249,22 +227,12 @@ fn main() -> u8 {
     ),
     costs_no_more("a long layout", "{gap}11111111", :characters("1234_"), :date("{gap}YYYYMMDD")),
     a_long_account_list_costs_no_more(),
-    is_as_quick(
-      "many corrections",
-      () => {
-        for _ in 0..100 { hold_page(200) }
-      },
-      () => hold_page(20_000),
-    ),
-    is_as_quick(
-      "many marks",
-      () => {
-        for _ in 0..100 { mark_page(200) }
-      },
-      () => mark_page(20_000),
-    ),
+    grows_in_step("corrections", hold_page),
+    grows_in_step("marks", mark_page),
   ]
-    + Dimension.all.map(grows_in_step)
+    + Dimension.all.map(
+      dimension => grows_in_step(dimension.name, size => read_page(dimension, size))
+    )
     + Store.all.map(storing_costs_nothing)
 
   if results.all(is_quick => is_quick) { 0 } else { 1 }

@@ -3,10 +3,11 @@
 import readings {
   Alternative, Check, Field, Form, Limits, Position, Report, Scan, choose, default_work_limit,
 }
+import ./row_pages { Offered, Rows, holds_every_row, invoice, marked_rows, misread_invoice }
 
 // Each character could also be the digit that's two higher, so no doubt can change a sum's parity.
-fn doubtful(text: Str, seed: Int) -> List<List<Alternative>> {
-  var positions = List<List<Alternative>>()
+fn doubtful(text: Str, seed: Int) -> Offered {
+  var positions = Offered()
   for index, char in text.char_list() {
     var offered: List<Alternative> = [Alternative(char, 0)]
     if char.to_digit(10) is some(digit) {
@@ -21,12 +22,8 @@ fn doubtful(text: Str, seed: Int) -> List<List<Alternative>> {
 
 // A column of amounts whose total is a cent out, whichever characters are chosen.
 fn hopeless_sum(rows: Size, work_limit: Int) -> Report {
-  names = List.filled_by(rows, row => "row {row}")
-  var scan = Scan()
-  for row, name in names { scan.set(name, doubtful("120.00", row)) }
-  scan.set("total", doubtful("{120 * rows}.01", rows))
-  fields = scan.fields.map((name, _) => Field(name, :decimal(2)))
-  choose(Form(fields, [Check.sum(names, "total")]), scan, margin: 50, work_limit)
+  (form, scan) = invoice(rows, row => doubtful("120.00", row), doubtful("{120 * rows}.01", rows))
+  choose(form, scan, margin: 50, work_limit)
 }
 
 // Unrelated card numbers, each with its last digit misread.
@@ -52,18 +49,9 @@ fn long_field(width: Size) -> Report {
   choose(form, scan, margin: 0, work_limit: 2 * width)
 }
 
-// Each row has a comma that may be a point, or a point that may be a comma.
 fn misread_rows(rows: Size, misread: Str, total: Str) -> Report {
-  names = List.filled_by(rows, row => "row {row}")
-  var scan = Scan()
-  for name in names {
-    scan.set_text(name, misread)
-    scan.offer(name, 1, if misread[1] == ',' { '.' } else { ',' }, score: -100)
-  }
-
-  scan.set("total", doubtful(total, rows))
-  fields = scan.fields.map((name, _) => Field(name, :decimal(2)))
-  choose(Form(fields, [Check.sum(names, "total")]), scan, margin: 50)
+  (form, scan) = misread_invoice(rows, misread, doubtful(total, rows))
+  choose(form, scan, margin: 50)
 }
 
 // Each position but the last 34 could be a space, or any digit or capital.
@@ -73,19 +61,6 @@ fn overlong_iban(width: Size) -> Report {
   scan.set("code", List.filled_by(width, at => offered[Int(at >= width - 34)..]))
   form = Form([Field("code", :anything)], [Check.check_digit(:iban, ["code"])])
   choose(form, scan, margin: 50)
-}
-
-// Each row has a letter that must be a digit, and a limit of its own. The last row's costs most.
-fn overruled_rows(rows: Size, checks_of: fn([Text]) -> List<Check>) -> Report {
-  names = List.filled_by(rows, row => "row {row}")
-  var scan = Scan()
-  for row, name in names {
-    scan.set(name, [[Alternative('O', 0), Alternative('0', -1 - row)]])
-  }
-
-  form = Form(names.map(name => Field(name, :digits)), checks_of(names))
-  limits = Limits { page: 0, fields: Map.of(names, name => (name, 0)) }
-  choose(form, scan, margin: 50, limits: limits)
 }
 
 // None of the top characters at index 1 can be put back.
@@ -100,34 +75,9 @@ fn wide_held_field(width: Size, ties: Size) -> Report {
   choose(Form([Field("amount", :decimal(2))]), scan, margin: 50, limits: Limits { page: 0 })
 }
 
-fn holds_every_row(report: Report, rows: Size) -> Bool {
-  report.verdict is :held(hold)
-    and hold.over_limit.size == rows
-    and hold.fields.size == rows
-    and report.inspect?.field == "row {rows - 1}"
-}
-
-// Each row has a letter that must be a digit, and then a doubt. Only the very last isn't marked.
-fn names_the_last_unmarked(
-  rows: Size,
-  limits: Limits,
-  checks_of: fn([Text]) -> List<Check>,
-) -> Bool {
-  names = List.filled_by(rows, row => "row {row}")
-  last = Position { field: names[rows - 1], index: 1 }
-  var scan = Scan()
-  for name in names {
-    scan.set(name, [
-      [Alternative('O', 0), Alternative('0', -1)],
-      [Alternative('0', 0), Alternative('8', -1)],
-    ])
-    for index in 0..2 {
-      position = Position { field: name, index }
-      if position != last { scan.mark_illegible(position) }
-    }
-  }
-
-  form = Form(names.map(name => Field(name, :digits)), checks_of(names))
+fn names_the_last_unmarked(rows: Size, kind: Rows, limits: Limits) -> Bool {
+  last = Position { field: "row {rows - 1}", index: 1 }
+  (form, scan) = marked_rows(rows, kind, legible: last)
   choose(form, scan, margin: 50, work_limit: 0, limits).inspect == last
 }
 
@@ -185,20 +135,11 @@ fn main() {
     report.verdict is :no_valid_reading(_) and report.work == 0
   })
 
-  timed(
-    "200,000 separate rows held",
-    () => holds_every_row(overruled_rows(200_000, _ => []), 200_000),
-  )
-
-  timed("a sum of 200,000 rows held", () => {
-    holds_every_row(overruled_rows(200_000, names => [Check.sum(names[1..], names[0])]), 200_000)
-  })
-
+  timed("200,000 separate rows held", () => holds_every_row(200_000, :separate))
+  timed("a sum of 200,000 rows held", () => holds_every_row(200_000, :summed))
   timed("200,000 separate rows held and marked", () => {
-    names_the_last_unmarked(200_000, Limits { page: 0 }, _ => [])
+    names_the_last_unmarked(200_000, :separate, Limits { page: 0 })
   })
 
-  timed("a sum of 200,000 rows marked", () => {
-    names_the_last_unmarked(200_000, Limits {}, names => [Check.sum(names[1..], names[0])])
-  })
+  timed("a sum of 200,000 rows marked", () => names_the_last_unmarked(200_000, :summed, Limits {}))
 }

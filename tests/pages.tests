@@ -1,6 +1,7 @@
 // Pages that are too large for the model.
 
 import readings { Alternative, Check, Field, Form, Obstacle, Scan, choose }
+import ../test/row_pages { row_names }
 
 const look_alikes: List<(Char, Char)> = [('3', '8'), ('0', 'O'), ('1', 'I'), ('2', 'Z'), ('4', 'A')]
 
@@ -101,7 +102,7 @@ test "any offered character can be the rival that stops a record from being acce
 }
 
 test "every check in a long chain of fields is heeded" {
-  names = List.filled_by(40, row => "row {row}")
+  names = row_names(40)
   form = Form(
     names.map(name => Field(name, :digits)),
     List.filled_by(39, row => Check.in_order([names[row], names[row + 1]])),

@@ -1,26 +1,19 @@
 // Pages with characters that no text of their field's length and format has at that position.
 
-import readings { Check, Field, Form, Format, Obstacle, Position, Report, Scan, choose }
+import readings { Field, Form, Format, Obstacle, Position, Report, Scan, choose }
 import ../rules/formats { Matcher }
+import ../test/row_pages { invoice, scanned_as }
 import ./plain_rules
 
 // Each of its twenty rows has this character in place of its point.
-fn read_invoice(misread_point: Char) -> Report {
-  rows = List.filled_by(20, row => "row {row}")
-  var scan = Scan()
-  for row in rows {
-    scan.set_text(row, "13{misread_point}30")
-    scan.offer(row, 2, '.', score: -1500)
-    for index in [1, 3] { scan.offer(row, index, '8', score: -900) }
-  }
-
-  scan.set_text("total", "266.00")
-  fields = (rows + ["total"]).map(name => Field(name, :decimal(2)))
-  choose(Form(fields, [Check.sum(rows, "total")]), scan, margin: 2000)
+fn read_twenty_rows(misread_point: Char) -> Report {
+  row = scanned_as("13{misread_point}30", [(2, '.', -1500), (1, '8', -900), (3, '8', -900)])
+  (form, scan) = invoice(20, _ => row, total: scanned_as("266.00"))
+  choose(form, scan, margin: 2000)
 }
 
 test "points that were read as commas take no more work than if they were read as colons" {
-  (commas, colons) = (read_invoice(','), read_invoice(':'))
+  (commas, colons) = (read_twenty_rows(','), read_twenty_rows(':'))
   expect commas.verdict is :accepted(choice)
     and choice.best.fields.values() == List.filled(20, Text("13.30")) + ["266.00"]
     and choice.best.score == -30_000

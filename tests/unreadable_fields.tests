@@ -1,9 +1,9 @@
 // Pages with a field that has no reading that fits its format, among others that have to be mended.
 
 import random
-import readings {
-  Alternative, Check, Field, Form, Format, Obstacle, Position, Report, Scan, choose,
-}
+import readings { Alternative, Check, Field, Form, Format, Obstacle, Report, Scan, choose }
+import ../test/row_pages { invoice, misread_invoice, row_names, scanned_as }
+import ./helpers { at }
 
 fn blames_only(report: Report, field: Str) -> Bool {
   report.verdict == :no_valid_reading(Obstacle { fields: [field], checks: ["format of {field}"] })
@@ -12,16 +12,8 @@ fn blames_only(report: Report, field: Str) -> Bool {
 // Each of its twenty rows has a comma for a point, or a point for a comma. Only the second suits
 // its position.
 fn read_invoice(misread: Str, total: Str) -> Report {
-  rows = List.filled_by(20, row => "row {row}")
-  var scan = Scan()
-  for row in rows {
-    scan.set_text(row, misread)
-    scan.offer(row, 1, if misread[1] == ',' { '.' } else { ',' }, score: -100)
-  }
-
-  scan.set_text("total", total)
-  fields = (rows + ["total"]).map(name => Field(name, :decimal(2)))
-  choose(Form(fields, [Check.sum(rows, "total")]), scan, margin: 2000)
+  (form, scan) = misread_invoice(20, misread, scanned_as(total))
+  choose(form, scan, margin: 2000)
 }
 
 test "a total that lost its point is blamed, and its rows aren't" {
@@ -56,9 +48,9 @@ const spoiled: List<(Format, [Text; 4])> = [
 ]
 
 fn mix_of(first: Str, second: Str) -> List<List<Alternative>> {
-  List.filled_by(first.size, at => [
-    Alternative(Char(first[at]), 0),
-    Alternative(Char(second[at]), -100 - at),
+  List.filled_by(first.size, index => [
+    Alternative(Char(first[index]), 0),
+    Alternative(Char(second[index]), -100 - index),
   ])
 }
 
@@ -98,7 +90,7 @@ fn read_payment(other_month: Char, work_limit: Int) -> Report {
 
 test "no other check is blamed until each field is known to be readable" {
   expect read_payment(each('3', '4'), work_limit: 0)
-    == Report { verdict: :out_of_work(none), inspect: Position { field: "day", index: 3 }, work: 0 }
+    == Report { verdict: :out_of_work(none), inspect: at("day", 3), work: 0 }
   expect blames_only(read_payment('4', work_limit: 1), "day")
   expect read_payment('3', work_limit: 1) == Report {
     verdict: :no_valid_reading(Obstacle { fields: ["amount"], checks: ["range of amount"] }),
@@ -115,36 +107,26 @@ test "a field that's hard to mend doesn't hide that another is unreadable" {
   expect blames_only(choose(form, scan, margin: 0, work_limit: 2), "day")
 }
 
-fn in_total(index: Size) -> Position { Position { field: "total", index } }
-
 // The total has lost its point, and each of its digits may be any other.
 fn invoice_without_a_point() -> (Form, Scan) {
-  rows = List.filled_by(30, row => "row {row}")
-  var scan = Scan()
-  for row in rows {
-    scan.set_text(row, "130.30")
-    for index in [1, 4] { scan.offer(row, index, '8', score: -900) }
-  }
-
-  scan.set("total", "390900".chars.map(scanned => {
+  total = "390900".chars.map(scanned => {
     "0123456789".chars.map(char => Alternative(char, if char == scanned { 0 } else { -3000 }))
-  }))
+  })
 
-  fields = (rows + ["total"]).map(name => Field(name, :decimal(2)))
-  (Form(fields, [Check.sum(rows, "total")]), scan)
+  invoice(30, _ => scanned_as("130.30", [(1, '8', -900), (4, '8', -900)]), total)
 }
 
 test "when the work runs out on a total, the person is sent there and not to its rows" {
   var (form, scan) = invoice_without_a_point()
   (marked, named) = each((0, 0), (1, 1), (6, 0))
-  for index in 0..marked { scan.mark_illegible(in_total(index)) }
+  for index in 0..marked { scan.mark_illegible(at("total", index)) }
   report = choose(form, scan, margin: 2000)
-  expect report.verdict == :out_of_work(none) and report.inspect == in_total(named)
+  expect report.verdict == :out_of_work(none) and report.inspect == at("total", named)
 }
 
 test "one look at that total shows that it can't be read" {
   var (form, scan) = invoice_without_a_point()
-  scan.confirm(in_total(0), '3')
+  scan.confirm(at("total", 0), '3')
   expect blames_only(choose(form, scan, margin: 2000), "total")
 }
 
@@ -160,7 +142,7 @@ test "when the work runs out on fields by themselves, a person is kept to one of
   var conditions =
     List.filled_by(rng.below(8), _ => Condition.all[rng.below(3)]) + [Condition.unreadable]
   rng.shuffle(edit conditions)
-  names = List.filled_by(conditions.size, row => "row {row}")
+  names = row_names(conditions.size)
   for row, condition in conditions {
     scan.set_text(names[row], condition.scanned)
     for index, char in condition.other.char_list() {
@@ -179,7 +161,7 @@ test "when the work runs out on fields by themselves, a person is kept to one of
   expect names.find(usual.field).map(row => conditions[row]) == Condition.unreadable
 
   closest_first = List
-    .filled_by(10, index => Position { field: usual.field, index })
+    .filled_by(10, index => at(usual.field, index))
     .sorted_by(position => -scan.fields[usual.field][position.index][1].score)
   for position in closest_first + [usual] {
     expect choose(form, scan, margin: 0, work_limit)
