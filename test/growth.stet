@@ -117,40 +117,13 @@ fn account(number: Int) -> Text { (7919 * number).zero_pad(10) }
 
 fn is_known(texts: [Text], known: Set<Text>) -> Bool { known.has(texts[0]) }
 
-fn account_form(count: Size) -> Form {
-  known = Set.of(List.filled_by(count, number => account(number)))
-  Form(
-    [Field("account", :digits)],
-    [Check.custom("known account", ["account"], is_known(_, known))],
-  )
+// The ways in which a check can store any amount, and how much of each is tried.
+table Store | large_size: Size {
+  set       | 1_000_000
+  list      | 4_000_000
+  weights   | 4_000_000
+  range_end | 200_000
 }
-
-// It gives up after a second, which is far too slow already.
-fn look_up_accounts(form: Form, are_listed: Bool) {
-  start = Clock.monotonic()
-  for page in 0..10_000 {
-    var scan = Scan()
-    scan.set_text("account", account(if are_listed { page % 10 } else { 1_000_000 + page }))
-    verdict = choose(form, scan, margin: 2000).verdict
-    is_right = if are_listed { verdict is :accepted(_) } else { verdict is :no_valid_reading(_) }
-    if not is_right { panic("a wrong answer for an account") }
-    if Clock.monotonic() - start > 1s { return }
-  }
-}
-
-fn a_long_account_list_costs_no_more() -> Bool {
-  (short, long) = (account_form(10), account_form(1_000_000))
-  [true, false].count(
-    are_listed => not is_as_quick(
-      "1,000,000 accounts, {if are_listed { "listed" } else { "unlisted" }}",
-      () => look_up_accounts(short, are_listed),
-      () => look_up_accounts(long, are_listed),
-    )
-  ) == 0
-}
-
-// The ways in which a check can store any amount.
-type Store = set | list | weights | range_end
 
 fn is_listed(texts: [Text], numbers: List<Int>) -> Bool { texts[0].to_int() == numbers[0] }
 
@@ -178,24 +151,25 @@ table Ending      | a: Str       | day: Str | margin: Size | work: Size | verdic
   failed_position | "O000000000" | "270211" | 0            | 9          | "no_valid_reading"
 }
 
+// It gives up after a second, which is far too slow already.
 fn read_to(ending: Ending, form: Form) {
   var scan = Scan()
   scan.set_text("a", ending.a)
   scan.offer("a", 9, '0', score: if ending is :held { -200 } else { -100 })
   scan.set_text("day", ending.day)
   scan.offer("day", 4, '2', score: -100)
-  for _ in 0..200 {
+  start = Clock.monotonic()
+  for _ in 0..10_000 {
     report = choose(form, scan, ending.margin, ending.work, Limits { page: 100 })
     if not "{report.verdict}".starts_with(ending.verdict) { panic("a page wasn't {ending.name}") }
+    if Clock.monotonic() - start > 1s { return }
   }
 }
 
 fn storing_costs_nothing(store: Store) -> Bool {
   fields: List<Field> = [Field("a", :digits), Field("day", :date("YYMMDD"))]
   small = Form(fields, [check_storing(store, 1)])
-  large = Form(fields, [
-    check_storing(store, if store is :set | :range_end { 200_000 } else { 4_000_000 }),
-  ])
+  large = Form(fields, [check_storing(store, store.large_size)])
   Ending.all.count(
     ending => not is_as_quick(
       "a stored {store.name}, {ending.name}",
@@ -226,7 +200,6 @@ fn main() -> u8 {
       :pattern("99999999{gap}"),
     ),
     costs_no_more("a long layout", "{gap}11111111", :characters("1234_"), :date("{gap}YYYYMMDD")),
-    a_long_account_list_costs_no_more(),
     grows_in_step("corrections", hold_page),
     grows_in_step("marks", mark_page),
   ]
