@@ -24,12 +24,10 @@ None.
 - A character that doesn't suit its field's format, such as a space among `:digits`, can't give a code a right length. A check that reads one field twice may take work to find that its length is wrong.
 - `:icao` passes a code that's all `<`, as an unused field is.
 - A date with a two-digit year can't be in a range or an order, since its century is unknown. The year 00 is a leap year.
-- A date's layout has no escape, so a backslash there stands for itself.
 - A decimal may leave out the 0 before its point, and may not have a plus sign. A blank field isn't 0, so it fails any sum, range or order.
 - Two texts with the same value, such as " 5" and "05", are different records, and so are rivals.
 - Which of two tied records is called the best doesn't depend on the order in which alternatives were offered.
 - A failed check isn't remembered for its whole group, so a page with many mistakes can be `:out_of_work` though one check, other than a format or a code's length, rules it out.
 - A form that no page can pass, such as one with `:one_of([])`, or `:luhn` on a field of letters, is allowed. Each page then has no valid reading.
-- A limit for a field that the form lacks is refused even if the page has no valid reading. If the scan has the wrong fields too, that's the failure given.
-- With no valid reading, marking the named position leaves none named, even if nothing offered at some other position suits the format either.
-- An amount has no fixed length, so one that lost a character can still have a position named, such as the point of `15.6` in a `:decimal(2)`. Of several positions where nothing offered suits, the first is named.
+- A limit for a field that the form lacks is refused even if the page has no valid reading.
+- Of several mistakes in a form, the first is given, and fields come before checks. A scan that has the wrong fields is refused before a limit is.
