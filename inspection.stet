@@ -189,8 +189,14 @@ fn Doubt.new(slot: Slot, taken: Size, other: Size) -> Doubt {
 // Where the scanner backs a character least, it's the likeliest to be wrong. A tie goes to the
 // first in the form's order, and then by index.
 fn least_backed_first(take doubts: List<Doubt>) -> List<read Position> {
-  claim every position in result {
-    any doubt in old doubts { position == doubt.slot.position }
+  claim every at, position in result {
+    any doubt in old doubts {
+      position == doubt.slot.position and every other in old doubts {
+        if other.advantage < doubt.advantage {
+          any earlier in 0..at { result[earlier] == other.slot.position }
+        }
+      }
+    }
   }
 
   claim every doubt in old doubts {
