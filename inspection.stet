@@ -5,17 +5,17 @@
 
 part inspection_proofs
 
-import ./corrections { Correction, are_corrections_of }
+import ./corrections { Correction }
 import ./holds { Limits, exceeds }
 import ./marks { Marks }
-import ./pages { Page, Record, chars_of }
+import ./pages { Page, chars_of }
 import ./readings { Hold, Verdict }
 import ./records { Reading }
 import ./rules/forms { Form, matchers_of }
 import ./scans { Position }
 import ./search/groups { Group }
 import ./search/outcomes { Outcome }
-import ./search/search { Search, an_open_search_has_a_doubt, runner_up_differs }
+import ./search/search { Search, an_open_search_has_a_doubt }
 import ./search/slots { Slot }
 import ./search/splitting { is_split_of }
 import ./search/standing { groups_of, standing_of }
@@ -76,10 +76,7 @@ fn position_in_search(search: Search, marks: Marks) -> Position? {
 
   claim if standing_of(search) is :impossible | :solved(:unrivaled) { result is none }
 
-  proof {
-    runner_up_differs(search)
-    an_open_search_has_a_doubt(search)
-  }
+  proof an_open_search_has_a_doubt(search)
 
   group = search.group
   match standing_of(search) {

@@ -1,4 +1,4 @@
-// The terms in which claims speak of the position to inspect, and why a held page's has rivals.
+// The terms in which claims speak of the position to inspect, and the lemmas that they need.
 
 part of inspection
 
@@ -126,16 +126,6 @@ spec fn is_changed_to(char: Char, index: Int, before: [Char], after: [Char]) -> 
   after.size == before.size and every at, each in after {
     each == if at == index { char } else { before[at] }
   }
-}
-
-pub proof fn each_correction_has_rivals(
-  list: [Correction],
-  form: Form,
-  page: Page,
-  record: Record,
-) {
-  require are_corrections_of(list, form, page, record)
-  claim every each in list { has_rivals(form, page, each.position) }
 }
 
 proof fn each_doubt_has_rivals(searches: [Search], form: Form, page: Page) {

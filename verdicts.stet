@@ -60,7 +60,6 @@ fn apply_limits(
   proof if choice.best.is_true_to(form, page) {
     (listed, record) = (choice.best.corrections, choice.best.fields.values())
     holds.the_list_shows_what_is_over(over_limit, listed, limits, form, page, record)
-    inspection.each_correction_has_rivals(listed, form, page, record)
   }
 
   if over_limit.is_empty() { return verdict }
