@@ -26,6 +26,8 @@ pub fn invoice(rows: Size, scan_row: fn(Int) -> Offered, total: Offered) -> (For
 
 // At index 1, each row has a comma that may be a point, or a point that may be a comma.
 pub fn misread_invoice(rows: Size, misread: Str, total: Offered) -> (Form, Scan) {
+  require misread.get(1) is some(',' | '.')
+
   row = scanned_as(misread, [(1, if misread[1] == ',' { '.' } else { ',' }, -100)])
   invoice(rows, _ => row, total)
 }
