@@ -151,7 +151,7 @@ table Ending      | a: Str       | day: Str | margin: Size | work: Size | verdic
   failed_position | "O000000000" | "270211" | 0            | 9          | "no_valid_reading"
 }
 
-// It gives up after a second, which is far too slow already.
+// It gives up after five seconds, which is far too slow already.
 fn read_to(ending: Ending, form: Form) {
   var scan = Scan()
   scan.set_text("a", ending.a)
@@ -162,7 +162,7 @@ fn read_to(ending: Ending, form: Form) {
   for _ in 0..10_000 {
     report = choose(form, scan, ending.margin, ending.work, Limits { page: 100 })
     if not "{report.verdict}".starts_with(ending.verdict) { panic("a page wasn't {ending.name}") }
-    if Clock.monotonic() - start > 1s { return }
+    if Clock.monotonic() - start > 5s { return }
   }
 }
 
